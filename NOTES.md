@@ -1,0 +1,19 @@
+# Notes
+
+## Open questions
+- Published tables often give one pressure for a dial gauge and another for a weighted gauge, or
+  offer both boiling water and pressure. The spec's question doesn't name the canner, so such rows
+  answer the same question and are rejected. For now, keep one table for each kind of canner, or
+  put the kind in the product's name. Should the canner be a fifth part of the question?
+- Published tables often end with a band such as "above 6,000 ft". We take that as listed, and not
+  as extending the table, if the row says `no limit` in so many words. Should every band need a top?
+
+## Rules that must always hold
+1. Any time and pressure that I'm given come unchanged from one row, which lists my product, my
+   pack, my jar and my altitude. Nothing is estimated, extended or borrowed.
+2. If a row lists my case, I get that row, with its place in the table and its source.
+3. If no row lists my case, I'm refused, and told which part didn't match.
+4. A table in which two rows could answer the same question never loads, and I'm told both rows.
+5. An altitude on a boundary belongs to at most one band, whether I give it in feet or in meters.
+6. A table with a cell that's missing or unclear never loads, not even in part.
+7. Nobody can take the sample data for tested times.
