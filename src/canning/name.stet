@@ -1,0 +1,18 @@
+// The names of products and jars.
+import unicode
+
+// Two names mean the same thing if their keys are equal. A key ignores case, the width of spaces,
+// how an accent was typed and invisible characters, so that none of those can hide a conflict
+// between rows. It ignores nothing else: "pint" isn't "pints", and "500 ml" isn't "0.5 l".
+pub type Name { pub readonly written: Text, pub readonly key: Text }
+
+pub fn Name.new(text: Str) -> Name {
+  visible = unicode.split_where(text, unicode.is_default_ignorable).join("")
+  Name { written: single_spaced(text), key: unicode.name_key(single_spaced(visible)) }
+}
+
+pub fn single_spaced(text: Str) -> Text { unicode.words(text).join(" ") }
+
+pub Name is Shown {
+  fn text(self) -> Text { @written }
+}
