@@ -1,0 +1,63 @@
+// A row of a tested table, and the questions that it answers.
+import ./altitude { Altitude }
+import ./amount { Amount }
+import ./band { Band }
+import ./name { Name }
+
+// Whether the food goes into the jar raw or hot.
+pub type Pack = raw | hot
+
+pub data Question { product: Name, pack: Pack, jar: Name, altitude: Altitude }
+
+pub type Minutes = Int where it > 0
+
+pub table PressureUnit | symbol: Str {
+  psi                  | "psi"
+  pounds               | "lb"
+  kilopascals          | "kPa"
+  bar                  | "bar"
+}
+
+// A pressure is given back in the table's unit, since converting it would mean rounding it.
+pub data Pressure { amount: Amount, unit: PressureUnit } where amount > 0
+
+// Where a row is written. Lines count from 1, and the header is one of them.
+pub data Location { file: Text, line: Int }
+
+pub data Row {
+  product: Name,
+  pack: Pack,
+  jar: Name,
+  band: Band,
+  minutes: Minutes,
+  pressure: Pressure?,
+  source: Text,  // who tested it, in the table's words
+  location: Location,
+}
+
+// The row lists the question's product, pack and jar, at its altitude.
+pub spec fn Row.answers(self, question: Question) -> Bool {
+  @product.key == question.product.key
+    and @pack == question.pack
+    and @jar.key == question.jar.key
+    and @band.holds(question.altitude.micrometers())
+}
+
+// The rows list the same product, pack and jar, and some height is in both of their bands.
+pub spec fn Row.conflicts_with(self, other: Row) -> Bool {
+  @product.key == other.product.key
+    and @pack == other.pack
+    and @jar.key == other.jar.key
+    and any height: i128 { @band.holds(height) and other.band.holds(height) }
+}
+
+pub Pressure is Shown {
+  fn text(self) -> Text { amount.with_unit(@amount, @unit.symbol) }
+}
+
+pub Location is Shown {
+  fn text(self) -> Text { "{@file} line {@line}" }
+}
+
+// Describes the cases that the row lists, without its time.
+pub fn Row.coverage(self) -> Text { "{@product}, {@pack} pack, {@jar}, {@band}" }

@@ -1,0 +1,73 @@
+// A set of rows in which no two can answer the same question.
+import ./row { Pack, Row }
+
+pub type Schedule { pub readonly rows: List<Row> }
+  claim has_no_conflict(@rows)
+
+spec fn has_no_conflict(rows: [Row]) -> Bool {
+  every later in 0..rows.size {
+    every earlier in 0..later { not rows[earlier].conflicts_with(rows[later]) }
+  }
+}
+
+// Two rows that could answer the same question, in the order that they were given.
+pub data Conflict { first: Row, second: Row }
+
+// Rows conflict even if they give the same time, since an answer has to name one row and source.
+pub fn Schedule.new(take rows: List<Row>) -> Schedule fails Conflict {
+  claim succeeds == has_no_conflict(old rows)
+  claim if succeeds { result.rows == old rows }
+  claim if fails Conflict { first, second } {
+    first.conflicts_with(second) and any j in 0..(old rows).size {
+      (old rows)[j] == second and any i in 0..j { (old rows)[i] == first }
+    }
+  }
+
+  if find_conflict(rows) is some((earlier, later)) {
+    fail Conflict { first: rows[earlier], second: rows[later] }
+  }
+
+  Schedule { rows }
+}
+
+// Only rows for the same product, pack and jar need their bands compared.
+data Group { product: Text, pack: Pack, jar: Text }
+
+fn group_of(row: Row) -> Group {
+  Group { product: row.product.key, pack: row.pack, jar: row.jar.key }
+}
+
+// Returns the positions of two rows that conflict.
+fn find_conflict(rows: [Row]) -> (Int, Int)? {
+  claim (result is none) == has_no_conflict(rows)
+  claim if result is some((i, j)) { 0 <= i < j < rows.size and rows[i].conflicts_with(rows[j]) }
+
+  var positions = Map<Group, List<Int>>()
+  for later, row in rows {
+    invariant has_no_conflict(rows[..later])
+    invariant every i in 0..later {
+      positions.get(group_of(rows[i])) is some(listed) and listed.has(i)
+    }
+
+    invariant every group, listed in positions {
+      every i in listed { 0 <= i < later and group_of(rows[i]) == group }
+    }
+
+    edit peers = positions.get_or_insert(group_of(row), [])
+    if peers.first_where(i => rows[i].band.overlaps(row.band)) is some(earlier) {
+      return (earlier, later)
+    }
+
+    peers.push(later)
+  }
+
+  none
+}
+
+pub Conflict is Shown {
+  fn text(self) -> Text {
+    first = "{@first.location} ({@first.coverage()})"
+    second = "{@second.location} ({@second.coverage()})"
+    "two rows could answer the same question: {first} and {second}"
+  }
+}
