@@ -51,6 +51,17 @@ pub spec fn Row.conflicts_with(self, other: Row) -> Bool {
     and any height: i128 { @band.holds(height) and other.band.holds(height) }
 }
 
+// A question is matched a part at a time, and each of these includes the one before.
+pub fn Row.has_product_of(self, question: Question) -> Bool { @product.key == question.product.key }
+
+pub fn Row.has_pack_of(self, question: Question) -> Bool {
+  @has_product_of(question) and @pack == question.pack
+}
+
+pub fn Row.has_jar_of(self, question: Question) -> Bool {
+  @has_pack_of(question) and @jar.key == question.jar.key
+}
+
 pub Pressure is Shown {
   fn text(self) -> Text { amount.with_unit(@amount, @unit.symbol) }
 }

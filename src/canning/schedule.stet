@@ -1,5 +1,6 @@
 // A set of rows in which no two can answer the same question.
-import ./row { Pack, Row }
+import ./refusal { Refusal }
+import ./row { Pack, Question, Row }
 
 pub type Schedule { pub readonly rows: List<Row> }
   claim has_no_conflict(@rows)
@@ -28,6 +29,31 @@ pub fn Schedule.new(take rows: List<Row>) -> Schedule fails Conflict {
   }
 
   Schedule { rows }
+}
+
+// Returns the one row that lists the case, or else says which part of the question didn't match.
+pub fn Schedule.look_up(self, question: Question) -> Row fails Refusal {
+  claim succeeds == any row in @rows { row.answers(question) }
+  claim if succeeds { @rows.has(result) and result.answers(question) }
+  claim if fails Refusal(refusal) { refusal.question == question and refusal.is_true_of(@rows) }
+
+  // Nobody is told less time, or another pressure, than any row asks for their case.
+  claim if succeeds {
+    every row in @rows {
+      if row.answers(question) {
+        result.minutes >= row.minutes and result.pressure == row.pressure
+      }
+    }
+  }
+
+  @rows.first_where(row => row.has_jar_of(question) and row.band.covers(question.altitude))
+    else fail Refusal.explain(question, @rows)
+}
+
+// Even on a boundary, an altitude is in at most one band of a product, pack and jar.
+pub proof fn at_most_one_row_answers(schedule: Schedule, question: Question, i: Int, j: Int) {
+  require 0 <= i < j < schedule.rows.size
+  claim not (schedule.rows[i].answers(question) and schedule.rows[j].answers(question))
 }
 
 // Only rows for the same product, pack and jar need their bands compared.

@@ -1,4 +1,4 @@
-import ./band { band_of }
+import ./band { altitude_of, band_of }
 import ./name { Name }
 import ./row { Location }
 
@@ -47,4 +47,48 @@ test "a conflict names both rows, however far apart they are and however they're
   }
 
   panic("the rows loaded")
+}
+
+// Returns the time that the made-up rows give, or the refusal.
+fn ask(product: Str, pack: Pack, jar: Str, altitude: Str) -> Text {
+  schedule = Schedule(made_up_rows())
+  question = Question {
+    product: Name(product),
+    pack,
+    jar: Name(jar),
+    altitude: altitude_of(altitude),
+  }
+
+  row = schedule.look_up(question) catch refusal { return "{refusal}" }
+  "{row.minutes} min"
+}
+
+test "a listed case gets its row" {
+  expect ask(" MOONBERRY", :raw, "Pint", "500 ft") == "10 min"
+  expect ask("moonberry", :raw, "quart", "9000 m") == "40 min"
+  expect ask("moonberry", :hot, "half pint", "0 m") == "50 min"
+  expect ask("starroot", :raw, "pint", "500 ft") == "60 min"
+}
+
+test "an altitude on a boundary gets the band that includes it" {
+  expect ask("moonberry", :raw, "pint", each("3000 ft", "914.4 m")) == "20 min"
+  expect ask("moonberry", :raw, "pint", each("3000.01 ft", "914.41 m")) == "30 min"
+}
+
+test "an altitude below, between or above the bands is refused" {
+  altitude = each("-1 ft", "1000.5 ft", "305 m", "6000.01 ft")
+  expect ask("moonberry", :raw, "pint", altitude)
+    == "the altitude {altitude} isn't listed for moonberry, raw pack, pint "
+      + "(listed: 0 ft to 1000 ft; 1001 ft to 3000 ft; above 3000 ft to 6000 ft)"
+}
+
+test "nothing is borrowed from a similar product, pack or jar" {
+  expect ask("moonberries", :raw, "pint", "0 ft") == `the product "moonberries" isn't listed`
+  expect ask("starroot", :hot, "pint", "0 ft") == "hot pack isn't listed for starroot"
+  expect ask("moonberry", :raw, "half pint", "0 ft")
+    == `the jar "half pint" isn't listed for moonberry, raw pack (listed: pint; quart)`
+}
+
+test "a schedule with no rows refuses everything" (question: Question) {
+  expect Schedule([]).look_up(question) fails Refusal { question, mismatch: :product }
 }

@@ -1,0 +1,78 @@
+// Why a question got no answer. A refusal holds no time or pressure, so it invites no guess.
+import ./band { Band }
+import ./name { Name }
+import ./row { Question, Row }
+
+pub data Refusal { question: Question, mismatch: Mismatch }
+
+// The first part of the question that no row matches, given the parts before it.
+pub type Mismatch =
+  | product
+  | pack
+  | jar(listed: List<Name>)       // the jars that are listed for the product and pack
+  | altitude(listed: List<Band>)  // the bands that are listed for the product, pack and jar
+
+// The part that the refusal blames is missing from the rows, and the parts before it aren't.
+pub spec fn Refusal.is_true_of(self, rows: [Row]) -> Bool {
+  asked = @question
+  has_product = any row in rows { row.product.key == asked.product.key }
+  has_pack = any row in rows {
+    row.product.key == asked.product.key and row.pack == asked.pack
+  }
+
+  has_jar = any row in rows {
+    row.product.key == asked.product.key and row.pack == asked.pack and row.jar.key == asked.jar.key
+  }
+
+  match @mismatch {
+    :product => not has_product
+    :pack => has_product and not has_pack
+    :jar(_) => has_pack and not has_jar
+    :altitude(_) => has_jar and every row in rows { not row.answers(asked) }
+  }
+}
+
+internal fn Refusal.explain(question: Question, rows: [Row]) -> Refusal {
+  proved require every row in rows { not row.answers(question) }
+  claim result.question == question and result.is_true_of(rows)
+
+  mismatch: Mismatch = if not rows.any(row => row.has_product_of(question)) {
+    :product
+  } else if not rows.any(row => row.has_pack_of(question)) {
+    :pack
+  } else if not rows.any(row => row.has_jar_of(question)) {
+    :jar(listed_jars(question, rows))
+  } else {
+    :altitude(rows.filter(row => row.has_jar_of(question)).map(row => row.band))
+  }
+
+  Refusal { question, mismatch }
+}
+
+// Lists each jar once, as it's first spelled.
+fn listed_jars(question: Question, rows: [Row]) -> List<Name> {
+  var jars = List<Name>(), seen = Set<Text>()
+  for row in rows {
+    if row.has_pack_of(question) and seen.add(row.jar.key) { jars.push(row.jar) }
+  }
+
+  jars
+}
+
+pub Refusal is Shown {
+  fn text(self) -> Text {
+    Question { product, pack, jar, altitude } = @question
+    match @mismatch {
+      :product => "the product \"{product}\" isn't listed"
+      :pack => "{pack} pack isn't listed for {product}"
+      :jar(listed) => {
+        jars = listed.map(each_jar => "{each_jar}").join("; ")
+        "the jar \"{jar}\" isn't listed for {product}, {pack} pack (listed: {jars})"
+      }
+      :altitude(listed) => {
+        bands = listed.map(band => "{band}").join("; ")
+        "the altitude {altitude} isn't listed for {product}, {pack} pack, {jar} (listed: {bands})"
+      }
+    }
+  }
+}
