@@ -1,0 +1,117 @@
+import ./band { band_of }
+
+pub const header_line = "product,pack,jar,altitude_from,altitude_to,minutes,pressure,source\n"
+
+const good_row = "moonberry,raw,pint,0 ft,1000 ft,85,10.5 psi,made up"
+
+// Returns why the table is invalid.
+fn complaint(text: Str) -> Text {
+  _ = read_rows("t", text) catch e { return "{e}" }
+  "it loaded"
+}
+
+// Returns a table with a good row, and then a copy of it with one cell replaced.
+fn with_cell(column: Column, text: Str) -> Text {
+  var cells = good_row.split(',').list()
+  cells[Int(column)] = text
+  "{header_line}{good_row}\n{cells.join(",")}\n"
+}
+
+test "every cell reaches its field" {
+  expect read_rows("t", header_line + good_row) == [
+    Row {
+      product: Name("moonberry"),
+      pack: :raw,
+      jar: Name("pint"),
+      band: band_of("0 ft", "1000 ft"),
+      minutes: 85,
+      pressure: Pressure { amount: 10.5, unit: :psi },
+      source: "made up",
+      location: Location { file: "t", line: 2 },
+    },
+  ]
+}
+
+test "a spreadsheet's marks, quotes, capitals and blank rows are understood" {
+  rows = read_rows(
+    "t",
+    "\u{feff}Product, Pack,Jar,Altitude_From,Altitude_To,Minutes,Pressure,Source"
+      + "\r\n\r\n,,,,,,,\r\n\"Roots, diced\", HOT ,1 L,Above  0m,No Limit,\t7,None,\"\"\"A\"\", p. 2\"\r\n",
+  )
+
+  expect rows.map(row => row.coverage()) == ["Roots, diced, hot pack, 1 L, above 0 m to no limit"]
+  expect rows[0].minutes == 7 and rows[0].pressure is none
+  expect rows[0].source == `"A", p. 2` and rows[0].location.line == 4
+}
+
+test "a pressure keeps its unit" {
+  text = each("11 psi", "15 lb", "69 kPa", "0.75 bar")
+  expect read_rows("t", with_cell(:pressure, text))[1].pressure.map(found => "{found}") == text
+}
+
+test "no cell may be blank" {
+  column = each(Column.all)
+  expect complaint(with_cell(column, each("", " ", "\u{a0}")))
+    == "t line 3: {column} is \"\", but must be {column.expected}"
+}
+
+table Unclear   | column: Column | text: Str {
+  both_packs    | :pack          | "raw or hot"
+  invisible_jar | :jar           | "\u{200b}"
+  no_unit       | :altitude_from | "0"
+  wrong_way     | :altitude_to   | "above 1000 ft"
+  no_time       | :minutes       | "0"
+  negative_time | :minutes       | "-5"
+  time_range    | :minutes       | "20-25"
+  fraction      | :minutes       | "7.5"
+  huge_time     | :minutes       | "9223372036854775808"
+  bare_pressure | :pressure      | "10"
+  zero_pressure | :pressure      | "0 psi"
+  two_pressures | :pressure      | "10 psi or 11 psi"
+}
+
+test "an unclear cell is named, with its line" {
+  cell = each(Unclear.all)
+  expect read_rows("t", with_cell(cell.column, cell.text)) fails InvalidTable {
+    location: Location { file: "t", line: 3 },
+    problem: :bad_cell(cell.column, cell.text),
+  }
+}
+
+test "a cell can't hide rows or redraw the screen" {
+  expect complaint(with_cell(:source, each("\"a\n{good_row}\"", "a\u{1b}[2A", "a\u{202e}b")))
+    == "t line 3: source has a line break or another control character"
+}
+
+test "a band can't be upside down" {
+  expect complaint(with_cell(:altitude_from, "305 m"))
+    == "t line 3: the band 305 m to 1000 ft has no altitude in it"
+}
+
+test "the header must have the columns in order, and no others" {
+  wrong = each(
+    "",
+    good_row,
+    header_line.replace("source", "source,canner"),
+    header_line.replace("product,pack,jar", "jar,pack,product"),
+    header_line.replace("product,pack", `"product,pack"`),
+  )
+
+  expect complaint(wrong) == "t line 1: the header must be {header_line.trim()}"
+}
+
+test "a row must be CSV, with a cell for each column" {
+  expect complaint(with_cell(:altitude_to, "1,000 ft"))
+    == "t line 3: a row must have 8 cells, and this has 9"
+  expect read_rows("t", with_cell(:source, "\"open")) fails InvalidTable {
+    location: Location { file: "t", line: 3 },
+    problem: :not_csv(:unclosed_quote),
+  }
+}
+
+test "a file that's cut short never gives another time or pressure" {
+  text = header_line + good_row
+  whole = read_rows("t", text)[0]
+  rows = read_rows("t", text.first_bytes(each(0..text.size))) catch _ { return }
+  expect rows.all(row => Row { ..row, source: whole.source } == whole)
+}
