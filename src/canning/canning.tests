@@ -1,0 +1,153 @@
+// Compares the whole library, from CSV text to an answer, with a model that shares none of its
+// code.
+import ./table_file { header_line }
+
+// There are few of each, so that rows and questions often meet.
+type Product = moonberry | starroot
+type Jar = pint | quart
+
+// Heights are counted in steps of 500 ft, which is 152.4 m. Bands end only on even steps, so two
+// bands that overlap have a step in common.
+type Step = Int where -1 <= it <= 7
+type Thousands = Int where 0 <= it <= 3
+const all_steps: List<Step> = [-1, 0, 1, 2, 3, 4, 5, 6, 7]
+
+data End { thousands: Thousands, is_included: Bool, in_meters: Bool }
+data Line { product: Product, pack: Pack, jar: Jar, bottom: End?, top: End? }
+
+fn height_text(step: Int, in_meters: Bool) -> Text {
+  if in_meters { "{(F64(step) * 152.4).to_fixed(1)} m" } else { "{step * 500} ft" }
+}
+
+fn end_text(end: End?, word_if_excluded: Str) -> Text {
+  found = end else return "no limit"
+  height = height_text(2 * found.thousands, found.in_meters)
+  if found.is_included { height } else { "{word_if_excluded} {height}" }
+}
+
+// A row's time, pressure and source all hold the number of its line.
+fn table_of(lines: [Line]) -> TableFile {
+  var text = copy header_line
+  for index, line in lines {
+    band = "{end_text(line.bottom, "above")},{end_text(line.top, "below")}"
+    n = index + 2
+    text += "{line.product},{line.pack},{line.jar},{band},{n},{n} psi,made up {n}\n"
+  }
+
+  TableFile { name: "t", text }
+}
+
+fn Line.has_step(self, step: Int) -> Bool {
+  if @bottom is some(end) {
+    if step < 2 * end.thousands or (step == 2 * end.thousands and not end.is_included) {
+      return false
+    }
+  }
+
+  if @top is some(end) {
+    if step > 2 * end.thousands or (step == 2 * end.thousands and not end.is_included) {
+      return false
+    }
+  }
+
+  true
+}
+
+fn Line.clashes_with(self, other: Line) -> Bool {
+  (@product, @pack, @jar) == (other.product, other.pack, other.jar)
+    and all_steps.any(step => @has_step(step) and other.has_step(step))
+}
+
+fn model_answer(lines: [Line], product: Product, pack: Pack, jar: Jar, step: Int) -> Text {
+  for index, line in lines {
+    if (line.product, line.pack, line.jar) == (product, pack, jar) and line.has_step(step) {
+      n = index + 2
+      return "{n} min, {n} psi, made up {n}, t line {n}"
+    }
+  }
+
+  if lines.all(line => line.product != product) { return "no product" }
+  if lines.all(line => (line.product, line.pack) != (product, pack)) { return "no pack" }
+  if lines.all(line => (line.product, line.pack, line.jar) != (product, pack, jar)) {
+    return "no jar"
+  }
+
+  "no altitude"
+}
+
+fn real_answer(loaded: Schedule, question: Question) -> Text {
+  found = loaded.look_up(question) catch refused {
+    return match refused.mismatch {
+      :product => "no product"
+      :pack => "no pack"
+      :jar(_) => "no jar"
+      :altitude(_) => "no altitude"
+    }
+  }
+
+  pressure = found.pressure else panic("every row has a pressure")
+  "{found.minutes} min, {pressure}, {found.source}, {found.location}"
+}
+
+fn expect_answers_of(lines: [Line]) {
+  loaded = load([table_of(lines)])
+  for step in all_steps {
+    for in_meters in [false, true] {
+      height = Altitude.read(height_text(step, in_meters)) else panic("not an altitude")
+      for product in Product.all {
+        for pack in Pack.all {
+          for jar in Jar.all {
+            question = Question {
+              product: Name(product.name),
+              pack,
+              jar: Name(jar.name),
+              altitude: height,
+            }
+
+            expect real_answer(loaded, question) == model_answer(lines, product, pack, jar, step)
+          }
+        }
+      }
+    }
+  }
+}
+
+test "loading and lookups match the model" (proposed: List<Line>) {
+  // Each line is tried at the end of those that have loaded so far.
+  var kept = List<Line>()
+  for line in proposed {
+    file = table_of(kept + [line])
+    if not all_steps.any(step => line.has_step(step)) {
+      expect load([file]) fails InvalidTable { problem: :empty_band(_), .. }
+    } else if kept.find_where(earlier => earlier.clashes_with(line)) is some(index) {
+      expect conflict_in([file]) == "t line {index + 2} and t line {kept.size + 2}"
+    } else {
+      kept.push(line)
+    }
+  }
+
+  expect_answers_of(kept)
+}
+
+fn conflict_in(files: [TableFile]) -> Text? {
+  _ = load(files) catch Conflict(conflict) {
+    return "{conflict.first.location} and {conflict.second.location}"
+  }
+
+  none
+}
+
+fn one_row(file_name: Str, band: Str) -> TableFile {
+  TableFile { name: file_name, text: "{header_line}moonberry,raw,pint,{band},5,none,made up\n" }
+}
+
+test "several tables load together, unless their rows conflict" {
+  low = one_row("low", "0 ft,1000 ft")
+  loaded = load([low, one_row("high", "above 1000 ft,2000 ft")])
+  expect loaded.rows.map(found => "{found.location}") == ["low line 2", "high line 2"]
+  expect conflict_in([low, one_row("high", "1000 ft,2000 ft")]) == "low line 2 and high line 2"
+}
+
+test "one invalid table stops them all" {
+  expect load([one_row("good", "0 ft,1 ft"), one_row("bad", "2,3")]) fails InvalidTable { .. }
+}
