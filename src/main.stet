@@ -1,17 +1,34 @@
 // A small command for trying the library on table files.
 import cli
 import io
+import printf
 import system
-import ./canning/canning { Schedule, TableFile }
+import ./canning/canning { Altitude, Name, Pack, Question, Row, Schedule, TableFile }
 
 // Looks up home canning times in your own tested tables, and refuses any case that they don't list.
 type Command =
-  | check(tables: Files)  // load the tables, and count their rows
+  | check(tables: Files)           // load the tables, and count their rows
+  | lookup(tables: Files, Lookup)  // print the time that the tables list for one case
 
 type Files = List<cli.File> where it.size > 0
 
+data Lookup {
+  product: Text,       // the food, as the table names it
+  pack: Pack,          // how it goes into the jar
+  jar: Text,           // the jar size, as the table names it
+  altitude: Altitude,  // with its unit, as in 1200ft or 365.5m
+}
+
 Command is cli.Cli
 
+Lookup is cli.Cli {
+  product as "--product NAME",
+  pack as "--pack",
+  jar as "--jar SIZE",
+  altitude as "--altitude HEIGHT"
+}
+
+const exit_refused: u8 = 1
 const exit_unreadable: u8 = 2  // The cli module uses this for a wrong command line too.
 const exit_rejected: u8 = 3
 
@@ -19,9 +36,26 @@ fn load(files: [cli.File]) -> Schedule {
   canning.load(files.map(file => TableFile { name: file.text(), text: io.read_text(file.path()) }))
 }
 
+fn describe(row: Row) -> Text {
+  pressure = row.pressure.map(listed => "{listed}") else "none listed"
+
+  // A file's name is the only text here that hasn't been checked for control characters.
+  location = printf.replace_control_chars("{row.location}")
+  """
+    Time:     {row.minutes.with_noun("minute", "minutes")}
+    Pressure: {pressure}
+    Row:      {location} ({row.coverage()})
+    Source:   {row.source}
+    """
+}
+
 fn run(command: Command) -> Text {
   match command {
     :check(tables) => "{load(tables).rows.size.with_noun("row", "rows")}, with no conflicts"
+    :lookup(tables, Lookup { product, pack, jar, altitude }) => {
+      question = Question { product: Name(product), pack, jar: Name(jar), altitude }
+      describe(load(tables).look_up(question))
+    }
   }
 }
 
@@ -30,9 +64,11 @@ fn report(exit_code: u8, message: Str) -> u8 {
 }
 
 fn main() -> u8 {
-  command = cli.read<Command>("canning") catch e { return cli.report(e) }
+  // If an option is given twice, taking either value would be a guess.
+  command = cli.read<Command>("canning", reject_repeats: true) catch e { return cli.report(e) }
   output = run(command) catch failure {
     return match failure {
+      canning.Refusal(e) => report(exit_refused, "refused: {e}")
       io.Error(e) => report(exit_unreadable, "{e}")
       canning.InvalidTable(e) => report(exit_rejected, "table rejected: {e}")
       canning.Conflict(e) => report(exit_rejected, "table rejected: {e}")

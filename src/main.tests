@@ -50,3 +50,62 @@ test "a table has to be given, and has to be there" with scenarios {
     expect run_command("check sample.csv x") == failure(2, `"x": no such file or folder`)
   })
 }
+
+fn look_up_sample(options: Str) -> CommandResult { run_command("lookup sample.csv {options}") }
+
+test "lookup prints the time, the pressure, the row and the source" with scenarios {
+  with_tool(() => {
+    expect look_up_sample("--product Starroot --pack raw --jar pint --altitude 500m")
+      == CommandResult {
+        stdout: "Time:     41 minutes\n"
+          + "Pressure: 12.5 psi\n"
+          + "Row:      sample.csv line 6 (starroot, raw pack, pint, 1001 ft to 3000 ft)\n"
+          + "Source:   MADE UP sample data. Never use it for food.\n",
+      }
+  })
+}
+
+test "lookup says so if the row lists no pressure" with scenarios {
+  with_tool(() => {
+    answer =
+      look_up_sample("--product 'moonberry jam' --pack hot --jar 'half pint' --altitude 1000ft")
+    expect answer.stdout.starts_with("Time:     7 minutes\nPressure: none listed\n")
+  })
+}
+
+test "an altitude may be below sea level" with scenarios {
+  with_tool(() => {
+    answer = look_up_sample("--product 'cloud beans' --pack hot --jar '500 ml' --altitude -86m")
+    expect answer.stdout.starts_with("Time:     29 minutes\nPressure: 66 kPa\n")
+  })
+}
+
+test "a refusal prints no answer" with scenarios {
+  with_tool(() => {
+    expect look_up_sample("--product starroot --pack hot --jar quart --altitude 0ft")
+      == failure(1, `refused: the jar "quart" isn't listed for starroot, hot pack (listed: pint)`)
+  })
+}
+
+test "a conflict stops even the lookups that it doesn't touch" with scenarios {
+  with_tool(() => {
+    write_file("more.csv", "{header_line}starroot,hot,pint,0 m,9 m,50,15 psi,made up\n")
+    answer = look_up_sample("more.csv --product starroot --pack raw --jar pint --altitude 0ft")
+    expect answer.exit_code == 3 and answer.stdout == ""
+  })
+}
+
+test "a question that's incomplete or unclear gets no answer" with scenarios {
+  unclear = each(
+    "--pack raw",
+    "--altitude 0ft",
+    "--pack raw --altitude 500",
+    "--pack warm --altitude 0ft",
+    "--pack raw --altitude 0ft --altitude 2000ft",
+  )
+
+  with_tool(() => {
+    answer = look_up_sample("--product starroot --jar pint {unclear}")
+    expect answer.exit_code == 2 and answer.stdout == ""
+  })
+}

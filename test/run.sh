@@ -28,6 +28,14 @@ awk 'BEGIN {
 expect_exit 0 check large.csv
 expect_text out '200,000 rows, with no conflicts'
 
+expect_exit 0 lookup large.csv --product 'food 19999' --pack raw --jar pint --altitude 9000ft
+expect_text out 'Time:     10 minutes'
+expect_text out 'large.csv line 200001 ('
+
+expect_exit 1 lookup large.csv --product 'food 19999' --pack raw --jar pint --altitude 10000ft
+expect_text err "the altitude 10000 ft isn't listed"
+[ ! -s out ]
+
 echo 'Food 0,raw,pint,no limit,0 m,5,none,made up' >> large.csv
 expect_exit 3 check large.csv
 expect_text err 'large.csv line 2 ('

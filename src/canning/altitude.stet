@@ -9,12 +9,6 @@ pub table LengthUnit | symbol: Str {
 // An altitude keeps the unit that it was written in, so compare two by their `micrometers`.
 pub data Altitude { amount: Amount, unit: LengthUnit }
 
-// Reads text such as "1200 ft" or "304.8m". A number with no unit could be either, and is refused.
-pub fn Altitude.read(text: Str) -> Altitude? {
-  (number, symbol) = try amount.read_with_unit(text)
-  Altitude { amount: number, unit: try LengthUnit.all.first_where(unit => unit.symbol == symbol) }
-}
-
 // A foot is 0.3048 m by definition, so every altitude is a whole number of micrometers.
 pub fn Altitude.micrometers(self) -> i128 {
   claim 100 * result == @amount.units * (if @unit is :feet { 304_800 } else { 1_000_000 })
@@ -28,4 +22,15 @@ pub fn Altitude.micrometers(self) -> i128 {
 
 pub Altitude is Shown {
   fn text(self) -> Text { amount.with_unit(@amount, @unit.symbol) }
+}
+
+pub Altitude is FromText {
+  misfit = "must be a number with ft or m, no commas and at most two decimal places"
+
+  // Reads text such as "1200 ft" or "304.8m". A number with no unit could be either, and is
+  // refused.
+  fn read(text: Str) -> Altitude? {
+    (number, symbol) = try amount.read_with_unit(text)
+    Altitude { amount: number, unit: try LengthUnit.all.first_where(unit => unit.symbol == symbol) }
+  }
 }
