@@ -17,3 +17,15 @@
 5. An altitude on a boundary belongs to at most one band, whether I give it in feet or in meters.
 6. A table with a cell that's missing or unclear never loads, not even in part.
 7. Nobody can take the sample data for tested times.
+
+## Other rules
+- Two rows conflict even if they give the same time and pressure, and even if they're in different
+  tables. So giving the same file twice is a conflict.
+- Loading stops at the first fault. Every cell of every table is read before conflicts are sought.
+- A band with no altitude in it is rejected, and a band of one altitude isn't. Altitudes may be
+  below sea level, but a band from `0 ft` doesn't cover those.
+- A cell with a line break or another control character inside it is rejected.
+- Blank rows are skipped. A table with only its header loads, and answers nothing.
+- Names also match regardless of invisible characters, and of how an accent was typed.
+- A refusal lists the jars or bands that the tables do have, but never a time or a pressure.
+- An option that's given twice is a wrong command line.
