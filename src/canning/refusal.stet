@@ -12,7 +12,8 @@ pub type Mismatch =
   | jar(listed: List<Name>)       // the jars that are listed for the product and pack
   | altitude(listed: List<Band>)  // the bands that are listed for the product, pack and jar
 
-// The part that the refusal blames is missing from the rows, and the parts before it aren't.
+// The part that the refusal blames is missing from the rows, and the parts before it aren't. What
+// it lists is just what the rows have in that part's place.
 pub spec fn Refusal.is_true_of(self, rows: [Row]) -> Bool {
   asked = @question
   has_product = any row in rows { row.product.key == asked.product.key }
@@ -27,9 +28,43 @@ pub spec fn Refusal.is_true_of(self, rows: [Row]) -> Bool {
   match @mismatch {
     :product => not has_product
     :pack => has_product and not has_pack
-    :jar(_) => has_pack and not has_jar
-    :altitude(_) => has_jar and every row in rows { not row.answers(asked) }
+    :jar(listed) => has_pack and not has_jar and are_jars_for(listed, asked, rows)
+    :altitude(listed) => has_jar
+      and are_bands_for(listed, asked, rows)
+      and every row in rows { not row.answers(asked) }
   }
+}
+
+// These are all of the jars that the rows have for the product and pack, and each is there once.
+spec fn are_jars_for(jars: [Name], asked: Question, rows: [Row]) -> Bool {
+  are_listed = every jar in jars {
+    any row in rows {
+      row.product.key == asked.product.key and row.pack == asked.pack and row.jar == jar
+    }
+  }
+
+  are_complete = every row in rows {
+    if row.product.key == asked.product.key and row.pack == asked.pack {
+      any jar in jars { jar.key == row.jar.key }
+    }
+  }
+
+  are_distinct = every j in 0..jars.size {
+    every i in 0..j { jars[i].key != jars[j].key }
+  }
+
+  are_listed and are_complete and are_distinct
+}
+
+// These are the bands that the rows have for the product, pack and jar, in the rows' order.
+spec fn are_bands_for(bands: [Band], asked: Question, rows: [Row]) -> Bool {
+  peers = rows.filter(
+    row => row.product.key == asked.product.key
+      and row.pack == asked.pack
+      and row.jar.key == asked.jar.key
+  )
+
+  bands == peers.map(row => row.band)
 }
 
 internal fn Refusal.explain(question: Question, rows: [Row]) -> Refusal {
@@ -51,8 +86,15 @@ internal fn Refusal.explain(question: Question, rows: [Row]) -> Refusal {
 
 // Lists each jar once, as it's first spelled.
 fn listed_jars(question: Question, rows: [Row]) -> List<Name> {
+  claim are_jars_for(result, question, rows)
+
   var jars = List<Name>(), seen = Set<Text>()
-  for row in rows {
+  for done, row in rows {
+    invariant are_jars_for(jars, question, rows[..done])
+    invariant every key: Text {
+      seen.has(key) == any jar in jars { jar.key == key }
+    }
+
     if row.has_pack_of(question) and seen.add(row.jar.key) { jars.push(row.jar) }
   }
 

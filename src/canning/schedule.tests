@@ -89,6 +89,20 @@ test "nothing is borrowed from a similar product, pack or jar" {
     == `the jar "half pint" isn't listed for moonberry, raw pack (listed: pint; quart)`
 }
 
+test "a refusal lists a jar once, as it's first spelled" {
+  schedule = Schedule([
+    row_at(1, "moonberry", :raw, "pint", "0 ft", "1000 ft"),
+    row_at(2, "moonberry", :raw, "Quart", "0 ft", "1000 ft"),
+    row_at(3, "Moonberry", :raw, "Pint", "above 1000 ft", "2000 ft"),
+    row_at(4, "moonberry", :raw, "qu\u{200b}art", "above 1000 ft", "2000 ft"),
+  ])
+
+  altitude = altitude_of("0 ft")
+  question = Question { product: Name("moonberry"), pack: :raw, jar: Name("cup"), altitude }
+  listed: List<Name> = [Name("pint"), Name("Quart")]
+  expect schedule.look_up(question) fails Refusal { question, mismatch: :jar(listed) }
+}
+
 test "a schedule with no rows refuses everything" (question: Question) {
   expect Schedule([]).look_up(question) fails Refusal { question, mismatch: :product }
 }
