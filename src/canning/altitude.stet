@@ -20,6 +20,10 @@ pub fn Altitude.micrometers(self) -> i128 {
   }
 }
 
+pub spec fn Altitude.is_written_as(self, text: Str) -> Bool {
+  amount.is_written_with_unit(@amount, if @unit is :feet { "ft" } else { "m" }, text)
+}
+
 pub Altitude is Shown {
   fn text(self) -> Text { amount.with_unit(@amount, @unit.symbol) }
 }
@@ -30,6 +34,8 @@ pub Altitude is FromText {
   // Reads text such as "1200 ft" or "304.8m". A number with no unit could be either, and is
   // refused.
   fn read(text: Str) -> Altitude? {
+    claim every altitude: Altitude { (result == altitude) == altitude.is_written_as(text) }
+
     (number, symbol) = try amount.read_with_unit(text)
     Altitude { amount: number, unit: try LengthUnit.all.first_where(unit => unit.symbol == symbol) }
   }

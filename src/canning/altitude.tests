@@ -26,3 +26,17 @@ test "an altitude prints as it would be written" {
 test "an altitude reads back from what it prints" (altitude: Altitude) {
   expect Altitude.read("{altitude}") == altitude
 }
+
+// Writes a count of hundredths with two decimal places, without the library's help.
+pub fn hundredths_text(hundredths: Int) -> Text {
+  sign = if hundredths < 0 { "-" } else { "" }
+  "{sign}{(hundredths / 100).abs()}.{(hundredths % 100).abs().zero_pad(2)}"
+}
+
+test "an altitude of any size keeps its digits" (hundredths: Int, in_meters: Bool) {
+  (symbol, unit) = if in_meters { ("m", LengthUnit.meters) } else { ("ft", LengthUnit.feet) }
+  altitude = Altitude { amount: Amount.units(hundredths), unit }
+  number = hundredths_text(hundredths)
+  expect Altitude.read("{number} {symbol}") == altitude
+  expect "{altitude}" == "{number.trim_suffix("0").trim_suffix(".0")} {symbol}"
+}

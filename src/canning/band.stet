@@ -38,7 +38,12 @@ pub fn Band.overlaps(self, other: Band) -> Bool {
   lowest <= highest
 }
 
-pub fn Band.is_empty(self) -> Bool { @lowest() > @highest() }
+pub fn Band.is_empty(self) -> Bool {
+  claim result == every height: i128 { not @holds(height) }
+
+  prove if @lowest() <= @highest() { @holds(@lowest()) }
+  @lowest() > @highest()
+}
 
 // Stands for an end with no limit. It's further from sea level than any Altitude can be.
 const out_of_reach: i128 = 1 << 100
@@ -61,8 +66,28 @@ fn Band.highest(self) -> i128 {
   }
 }
 
+pub spec fn Bottom.is_written_as(self, text: Str) -> Bool {
+  words = text.lower_ascii()
+  match self {
+    :at_least(edge) => not words.starts_with("above ") and edge.is_written_as(words)
+    :above(edge) => words.strip_prefix("above ") is some(rest) and edge.is_written_as(rest)
+    :no_limit => words == "no limit"
+  }
+}
+
+pub spec fn Top.is_written_as(self, text: Str) -> Bool {
+  words = text.lower_ascii()
+  match self {
+    :at_most(edge) => not words.starts_with("below ") and edge.is_written_as(words)
+    :below(edge) => words.strip_prefix("below ") is some(rest) and edge.is_written_as(rest)
+    :no_limit => words == "no limit"
+  }
+}
+
 // Reads "0 ft", "above 1000 ft" or "no limit".
 pub fn Bottom.read(text: Str) -> Bottom? {
+  claim every bottom: Bottom { (result == bottom) == bottom.is_written_as(text) }
+
   words = text.lower_ascii()
   if words == "no limit" { return Bottom.no_limit }
   if words.strip_prefix("above ") is some(edge) { return Bottom.above(try Altitude.read(edge)) }
@@ -71,6 +96,8 @@ pub fn Bottom.read(text: Str) -> Bottom? {
 
 // Reads "1000 ft", "below 1000 ft" or "no limit".
 pub fn Top.read(text: Str) -> Top? {
+  claim every top: Top { (result == top) == top.is_written_as(text) }
+
   words = text.lower_ascii()
   if words == "no limit" { return Top.no_limit }
   if words.strip_prefix("below ") is some(edge) { return Top.below(try Altitude.read(edge)) }
