@@ -3,7 +3,8 @@ import csv
 import unicode
 import ./amount
 import ./band { Band, Bottom, Top }
-import ./name { Name }
+import ./format
+import ./name { Name, single_spaced }
 import ./row { Location, Minutes, Pack, Pressure, PressureUnit, Row }
 
 // A table has just these columns, in this order. Another column might hold a condition that a
@@ -67,18 +68,25 @@ fn is_header(cells: [Text]) -> Bool {
 fn header() -> Text { Column.all.map(column => column.name).join(",") }
 
 fn read_row(cells: [Text], location: Location) -> Row fails Problem {
-  if cells.size != Column.all.size { fail :wrong_cell_count(cells.size) }
+  claim if succeeds {
+    format.is_written_as(result, cells) and result.location == location
+  }
+
+  claim if fails {
+    every row: Row { not format.is_written_as(row, cells) }
+  }
+
+  [product, pack, jar, bottom, top, minutes, pressure, source] =
+    cells else fail :wrong_cell_count(cells.size)
+
   row = Row {
-    product: read_cell(cells, :product, read_name),
-    pack: read_cell(cells, :pack, text => Pack.from_name(text.lower_ascii())),
-    jar: read_cell(cells, :jar, read_name),
-    band: Band {
-      bottom: read_cell(cells, :altitude_from, Bottom.read),
-      top: read_cell(cells, :altitude_to, Top.read),
-    },
-    minutes: read_cell(cells, :minutes, text => Minutes.of(try text.parse_digits(10))),
-    pressure: read_pressure(cells),
-    source: read_cell(cells, :source, read_name).written,
+    product: read_name(product, :product),
+    pack: read_pack(pack),
+    jar: read_name(jar, :jar),
+    band: read_band(bottom, top),
+    minutes: read_minutes(minutes),
+    pressure: read_pressure(pressure),
+    source: read_name(source, :source).written,
     location,
   }
 
@@ -86,35 +94,72 @@ fn read_row(cells: [Text], location: Location) -> Row fails Problem {
   row
 }
 
-fn read_cell<T: Owned>(cells: [Text], column: Column, parse: fn(Str) -> T?) -> T fails Problem {
-  text = cell_text(cells, column)
-  parse(text) else fail :bad_cell(column, text)
+// Each of these readers succeeds with a value exactly when its cell spells that value.
+fn read_name(cell: Str, column: Column) -> Name fails Problem {
+  claim every name: Name { (succeeds and result == name) == format.is_name(name, cell) }
+
+  read_cell(cell, column, text => {
+    found = Name(text)
+    if found.key.is_empty() { none } else { some(found) }
+  })
 }
 
-fn cell_text(cells: [Text], column: Column) -> Text fails Problem {
-  // A line break may mean that stray quotes have swallowed other rows, and an escape code could
-  // redraw the time on a terminal.
-  text = cells[Int(column)].trim_chars(padding)
-  if text.char_list().any(c => c.is_unsafe_to_print()) { fail :control_character(column) }
-  name.single_spaced(text)
+fn read_pack(cell: Str) -> Pack fails Problem {
+  claim every pack: Pack { (succeeds and result == pack) == format.is_pack(pack, cell) }
+
+  read_cell(cell, :pack, text => Pack.from_name(unicode.trim(text).lower_ascii()))
 }
 
-const padding = ascii_set(" \t")
+fn read_band(bottom: Str, top: Str) -> Band fails Problem {
+  claim every band: Band {
+    (succeeds and result == band) == format.is_band(band, bottom, top)
+  }
 
-fn read_name(text: Str) -> Name? {
-  found = Name(text)
-  if found.key.is_empty() { none } else { found }
+  Band {
+    bottom: read_cell(bottom, :altitude_from, text => Bottom.read(single_spaced(text))),
+    top: read_cell(top, :altitude_to, text => Top.read(single_spaced(text))),
+  }
+}
+
+fn read_minutes(cell: Str) -> Minutes fails Problem {
+  claim every minutes: Minutes {
+    (succeeds and result == minutes) == format.is_number(minutes, cell)
+  }
+
+  read_cell(cell, :minutes, text => Minutes.of(try unicode.trim(text).parse_digits(10)))
 }
 
 // A blank cell may be a pressure that was forgotten, so a row without one has to say "none".
-fn read_pressure(cells: [Text]) -> Pressure? fails Problem {
-  if cell_text(cells, :pressure).equals_no_case_ascii("none") { return none }
-  read_cell(cells, :pressure, text => {
+fn read_pressure(cell: Str) -> Pressure? fails Problem {
+  claim every pressure: Pressure? {
+    (succeeds and result == pressure) == format.is_pressure(pressure, cell)
+  }
+
+  check_safe(cell, :pressure)
+  if unicode.trim(cell).equals_no_case_ascii("none") { return none }
+  read_cell(cell, :pressure, text => {
     (number, symbol) = try amount.read_with_unit(text)
     unit = try PressureUnit.all.first_where(unit => unit.symbol.equals_no_case_ascii(symbol))
     if number > 0 { some(Pressure { amount: number, unit }) } else { none }
   })
 }
+
+fn read_cell<T: Owned>(cell: Str, column: Column, parse: fn(Str) -> T?) -> T fails Problem {
+  check_safe(cell, column)
+  parse(cell) else fail :bad_cell(column, single_spaced(cell))
+}
+
+// A line break may mean that stray quotes have swallowed other rows, and an escape code could
+// redraw the time on a terminal.
+fn check_safe(cell: Str, column: Column) fails Problem {
+  claim succeeds == format.is_safe(cell)
+
+  if cell.trim_chars(padding).char_list().any(c => c.is_unsafe_to_print()) {
+    fail :control_character(column)
+  }
+}
+
+const padding = ascii_set(" \t")
 
 pub InvalidTable is Shown {
   fn text(self) -> Text {

@@ -1,3 +1,5 @@
+import ./altitude { hundredths_text }
+import ./amount { Amount }
 import ./band { band_of }
 
 pub const header_line = "product,pack,jar,altitude_from,altitude_to,minutes,pressure,source\n"
@@ -49,6 +51,43 @@ test "a pressure keeps its unit" {
   expect read_rows("t", with_cell(:pressure, text))[1].pressure.map(found => "{found}") == text
 }
 
+fn row_with(column: Column, text: Str) -> Row { read_rows("t", with_cell(column, text))[1] }
+
+test "a time keeps its digits" (minutes: Minutes) {
+  expect row_with(:minutes, "{minutes}").minutes == minutes
+}
+
+test "the shortest and longest times, and those where a small number would overflow" {
+  minutes = each(1, 99, 100, 128, 256, 1000, 65_536, 4_294_967_296, Int.max_value())
+  expect row_with(:minutes, "{minutes}").minutes == minutes
+}
+
+type Hundredths = Int where it > 0
+
+test "a pressure keeps its digits" (hundredths: Hundredths, unit: PressureUnit) {
+  expect row_with(:pressure, "{hundredths_text(hundredths)} {unit.symbol}").pressure
+    == Pressure { amount: Amount.units(hundredths), unit }
+}
+
+test "spaces of any width around a cell or its words change nothing" {
+  column = each(Column.all)
+  space = each("  ", "\u{a0}", " \u{3000}")
+  cell = good_row.split(',').list()[Int(column)]
+  expect row_with(column, "\t{space}{cell.replace(" ", space)}{space}\t") == row_with(column, cell)
+}
+
+test "a space inside a number is never closed up" {
+  (column, text) = each(
+    (Column.minutes, "8 5"),
+    (Column.pressure, "1 0 psi"),
+    (Column.altitude_from, "above 1 0 ft"),
+    (Column.altitude_to, "1 000 ft"),
+  )
+
+  expect complaint(with_cell(column, text.replace(" ", each(" ", "  ", "\u{202f}"))))
+    == "t line 3: {column} is \"{text}\", but must be {column.expected}"
+}
+
 test "no cell may be blank" {
   column = each(Column.all)
   expect complaint(with_cell(column, each("", " ", "\u{a0}")))
@@ -81,6 +120,13 @@ test "an unclear cell is named, with its line" {
 test "a cell can't hide rows or redraw the screen" {
   expect complaint(with_cell(:source, each("\"a\n{good_row}\"", "a\u{1b}[2A", "a\u{202e}b")))
     == "t line 3: source has a line break or another control character"
+}
+
+test "no column may hold a control character" {
+  column = each(Column.all)
+  cell = good_row.split(',').list()[Int(column)]
+  expect complaint(with_cell(column, each("\"{cell}\n\"", "\u{1b}{cell}", "{cell}\u{85}")))
+    == "t line 3: {column} has a line break or another control character"
 }
 
 test "a band can't be upside down" {
