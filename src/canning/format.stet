@@ -1,10 +1,69 @@
 // What a table's text means. This is README.md's table format, written for claims to use. It's
 // never built, and the code that reads tables is proved against it.
+import csv
 import unicode
 import ./amount
 import ./band { Band }
 import ./name { Name, single_spaced }
 import ./row { Pack, Pressure, Row }
+
+// A line of CSV, as the bytes of its cells.
+pub type Line = List<List<u8>>
+
+// The text is CSV that has the header, and then only clear lines and blank ones.
+pub spec fn is_table(text: Str) -> Bool {
+  lines = lines_in(csv.without_bom(text, true))
+  is_csv(csv.without_bom(text, true))
+    and lines.size > 0
+    and is_header(lines[0])
+    and every line in body_of(text) {
+      any row: Row { lists(line, row) }
+    }
+}
+
+// Every line after the header that isn't blank.
+pub spec fn body_of(text: Str) -> [Line] {
+  lines = lines_in(csv.without_bom(text, true))
+  if lines.size == 0 { [] } else { lines[1..] }
+}
+
+pub spec fn is_csv(text: [u8]) -> Bool { csv.is_table(text, ',', Size.largest()) }
+
+pub spec fn lines_in(text: [u8]) -> [Line] {
+  csv.table_of(text, ',').filter(line => not is_blank(line))
+}
+
+pub spec fn is_blank(line: Line) -> Bool {
+  every cell in line {
+    every c in utf8_chars(cell) { is_blank_char(c) }
+  }
+}
+
+pub spec fn is_header(line: Line) -> Bool {
+  any cells: List<Text> { has_cells(line, cells) and are_column_names(cells) }
+}
+
+pub spec fn lists(line: Line, row: Row) -> Bool {
+  any cells: List<Text> { has_cells(line, cells) and is_written_as(row, cells) }
+}
+
+pub spec fn has_cells(line: Line, cells: [Text]) -> Bool {
+  line.size == cells.size and every at in 0..cells.size { line[at] == cells[at].bytes }
+}
+
+pub proof fn cells_are_unique(line: Line, cells: [Text]) {
+  require has_cells(line, cells)
+  claim every other: List<Text> {
+    if has_cells(line, other) { other == cells }
+  }
+}
+
+pub spec fn are_column_names(cells: [Text]) -> Bool {
+  names: [Str] = [
+    "product", "pack", "jar", "altitude_from", "altitude_to", "minutes", "pressure", "source",
+  ]
+  cells.size == 8 and every at in 0..8 { unicode.trim(cells[at]).lower_ascii() == names[at] }
+}
 
 // Everything in the row but its location is what these cells of a line say.
 pub spec fn is_written_as(row: Row, cells: [Text]) -> Bool {
@@ -17,11 +76,6 @@ pub spec fn is_written_as(row: Row, cells: [Text]) -> Bool {
     and is_number(row.minutes, minutes)
     and is_pressure(row.pressure, pressure)
     and is_source(row.source, source)
-}
-
-// No cell of the line is missing or unclear.
-pub spec fn is_clear(cells: [Text]) -> Bool {
-  any row: Row { is_written_as(row, cells) }
 }
 
 // The cell has no control character, apart from tabs at its ends.

@@ -155,6 +155,35 @@ test "a row must be CSV, with a cell for each column" {
   }
 }
 
+test "a line with too few or too many cells stops the table, wherever it is" {
+  count = each(1, 2, 3, 4, 5, 6, 7, 9, 16)
+  line = "{good_row},{good_row}".split(',').list()[..count].join(",")
+  before = each(0..3)
+  text = "{header_line}{"{good_row}\n".repeat(before)}{line}\n{"{good_row}\n".repeat(2 - before)}"
+  expect complaint(text) == "t line {before + 2}: a row must have 8 cells, and this has {count}"
+}
+
+test "a note isn't skipped, since it may change what the rows mean" {
+  note = each("# add 5 minutes above 1000 ft", "// dial gauge only", "-")
+  expect complaint("{header_line}{good_row}\n{note}\n")
+    == "t line 3: a row must have 8 cells, and this has 1"
+  expect complaint("{note}\n{header_line}") == "t line 1: the header must be {header_line.trim()}"
+}
+
+test "a row with just one cell filled in isn't blank" {
+  var cells = List.filled(8, Text())
+  cells[each(0..8)] = "x"
+  expect read_rows("t", header_line + cells.join(",")) fails InvalidTable {
+    location: Location { file: "t", line: 2 },
+    problem: :bad_cell(_, _),
+  }
+}
+
+test "text that isn't CSV is explained" {
+  expect complaint(with_cell(:source, "\"open"))
+    == "t line 3: {csv.ErrorKind.unclosed_quote.message()}"
+}
+
 test "a file that's cut short never gives another time or pressure" {
   text = header_line + good_row
   whole = read_rows("t", text)[0]
