@@ -151,3 +151,37 @@ test "several tables load together, unless their rows conflict" {
 test "one invalid table stops them all" {
   expect load([one_row("good", "0 ft,1 ft"), one_row("bad", "2,3")]) fails InvalidTable { .. }
 }
+
+// Table n has the one altitude n ft.
+fn numbered_tables(count: Size) -> List<TableFile> {
+  List.filled_by(count, n => one_row("t{n}", "{n} ft,{n} ft"))
+}
+
+test "every table is read, however many there are" {
+  count = each(0, 1, 2, 3, 4, 300)
+  expect load(numbered_tables(count)).rows.map(found => "{found.location}: {found.band}")
+    == List.filled_by(count, n => "t{n} line 2: {n} ft to {n} ft")
+}
+
+test "any two tables can conflict" {
+  later = each(1..5)
+  earlier = each(0..later)
+  var files = numbered_tables(5)
+  files[later].text = files[earlier].text
+  expect conflict_in(files) == "t{earlier} line 2 and t{later} line 2"
+}
+
+test "any table can stop them all, and is blamed before a conflict is" {
+  var files = numbered_tables(4)
+  files[1].text = files[0].text
+  bad = each(0..4)
+  files[bad].text += "see page 2\n"
+  location = row.Location { file: "t{bad}", line: 3 }
+  expect load(files) fails InvalidTable { location, problem: :wrong_cell_count(1) }
+}
+
+test "a table with only its header hides none of those after it" {
+  empty = TableFile { name: "empty", text: header_line }
+  expect load([empty]).rows.is_empty()
+  expect load([empty] + numbered_tables(2) + [empty]).rows == load(numbered_tables(2)).rows
+}

@@ -4,11 +4,28 @@ import csv
 import unicode
 import ./amount
 import ./band { Band }
+import ./canning { TableFile }
 import ./name { Name, single_spaced }
 import ./row { Pack, Pressure, Row }
 
 // A line of CSV, as the bytes of its cells.
 pub type Line = List<List<u8>>
+
+// A line of a table, and the name of its file.
+pub spec data Entry { file: List<u8>, line: Line }
+
+// Every line of every table, in order, apart from headers and blank lines.
+pub spec fn entries_in(files: [TableFile]) -> [Entry] { files.flat_map(file => entries_of(file)) }
+
+spec fn entries_of(file: TableFile) -> [Entry] {
+  body_of(file.text).map(line => Entry { file: file.name, line })
+}
+
+pub spec fn Entry.lists(self, row: Row) -> Bool { @file == row.location.file and lists(@line, row) }
+
+pub spec fn are_listed(rows: [Row], entries: [Entry]) -> Bool {
+  rows.size == entries.size and every at in 0..rows.size { entries[at].lists(rows[at]) }
+}
 
 // The text is CSV that has the header, and then only clear lines and blank ones.
 pub spec fn is_table(text: Str) -> Bool {
@@ -131,4 +148,18 @@ pub spec fn is_pressure(listed: Pressure?, cell: Str) -> Bool {
 
 pub spec fn is_source(source: Str, cell: Str) -> Bool {
   any name: Name { is_name(name, cell) and source == name.written }
+}
+
+// The format is unambiguous: a line lists at most one row.
+pub proof fn a_line_has_one_meaning(line: Line, a: Row, b: Row) {
+  about lists(line, a), lists(line, b)
+
+  require lists(line, a), lists(line, b)
+
+  claim Row { ..a, location: b.location } == b
+}
+
+pub proof fn every_line_is_an_entry(files: [TableFile], at: Int, row: Row) {
+  require 0 <= at < files.size, any line in body_of(files[at].text) { lists(line, row) }
+  claim any entry in entries_in(files) { lists(entry.line, row) }
 }
