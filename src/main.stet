@@ -36,17 +36,30 @@ fn load(files: [cli.File]) -> Schedule {
   canning.load(files.map(file => TableFile { name: file.text(), text: io.read_text(file.path()) }))
 }
 
-fn describe(row: Row) -> Text {
+// Returns the lines of an answer.
+fn describe(row: Row) -> List<Text> {
+  claim result.size == 4
+  claim result[0]
+    == "Time:     "
+      + decimal_with_commas(row.minutes)
+      + if row.minutes == 1 { " minute" } else { " minutes" }
+
+  // Nothing can add a line to an answer, or redraw one on a terminal.
+  claim every line in result {
+    every c in line.chars { not c.is_unsafe_to_print() }
+  }
+
   pressure = row.pressure.map(listed => "{listed}") else "none listed"
 
-  // A file's name is the only text here that hasn't been checked for control characters.
-  location = printf.replace_control_chars("{row.location}")
-  """
-    Time:     {row.minutes.with_noun("minute", "minutes")}
-    Pressure: {pressure}
-    Row:      {location} ({row.coverage()})
-    Source:   {row.source}
-    """
+  // A file's name, unlike a cell, hasn't been checked for control characters.
+  lines: List<Text> = [
+    "Time:     {row.minutes.with_noun("minute", "minutes")}",
+    "Pressure: {pressure}",
+    "Row:      {row.location} ({row.coverage()})",
+    "Source:   {row.source}",
+  ]
+
+  lines.map(line => printf.replace_control_chars(line))
 }
 
 fn run(command: Command) -> Text {
@@ -54,7 +67,7 @@ fn run(command: Command) -> Text {
     :check(tables) => "{load(tables).rows.size.with_noun("row", "rows")}, with no conflicts"
     :lookup(tables, Lookup { product, pack, jar, altitude }) => {
       question = Question { product: Name(product), pack, jar: Name(jar), altitude }
-      describe(load(tables).look_up(question))
+      describe(load(tables).look_up(question)).join("\n")
     }
   }
 }

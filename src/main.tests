@@ -109,3 +109,57 @@ test "a question that's incomplete or unclear gets no answer" with scenarios {
     expect answer.exit_code == 2 and answer.stdout == ""
   })
 }
+
+const pint_at_sea_level = "--product starroot --pack raw --jar pint --altitude 0ft"
+
+fn one_row_table(minutes: Str, pressure: Str) -> Text {
+  "{header_line}starroot,raw,pint,0 ft,1 ft,{minutes},{pressure},made up\n"
+}
+
+test "a time and a pressure of any size are printed with the table's digits" with scenarios {
+  (minutes, time, pressure) = each(
+    ("1", "1 minute", "0.01 bar"),
+    ("99", "99 minutes", "10 lb"),
+    ("100", "100 minutes", "100 kPa"),
+    ("240", "240 minutes", "103.42 kPa"),
+    ("1000", "1,000 minutes", "1000.1 kPa"),
+    ("9223372036854775807", "9,223,372,036,854,775,807 minutes", "92233720368547758.07 psi"),
+  )
+
+  with_tool(() => {
+    write_file("t.csv", one_row_table(minutes, pressure))
+    expect run_command("lookup t.csv {pint_at_sea_level}").stdout
+      .starts_with("Time:     {time}\nPressure: {pressure}\n")
+  })
+}
+
+test "a file's name can't add a line to an answer, or redraw it" with scenarios {
+  mark = each("\n", "\r", "\u{1b}", "\u{9b}", "\u{202e}")
+  with_tool(() => {
+    write_file("a{mark}b.csv", one_row_table("85", "none"))
+    expect run_command("lookup 'a{mark}b.csv' {pint_at_sea_level}") == CommandResult {
+      stdout: "Time:     85 minutes\n"
+        + "Pressure: none listed\n"
+        + "Row:      a\u{fffd}b.csv line 2 (starroot, raw pack, pint, 0 ft to 1 ft)\n"
+        + "Source:   made up\n",
+    }
+  })
+}
+
+test "nor can a file's name or a question do that to a failure" with scenarios {
+  mark = each("\n", "\r", "\u{1b}", "\u{9b}", "\u{202e}")
+  (exit_code, command) = each(
+    (1, "lookup sample.csv --product 'a{mark}b' --pack raw --jar pint --altitude 0ft"),
+    (2, "check 'missing{mark}.csv'"),
+    (3, "check 'bad{mark}.csv'"),
+    (3, "check 'good{mark}.csv' 'good{mark}.csv'"),
+  )
+
+  with_tool(() => {
+    write_file("bad{mark}.csv", "")
+    write_file("good{mark}.csv", one_row_table("85", "none"))
+    failed = run_command(command)
+    expect Int(failed.exit_code) == exit_code and failed.stdout == ""
+    expect failed.stderr.trim_suffix("\n").char_list().all(c => not c.is_unsafe_to_print())
+  })
+}
