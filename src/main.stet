@@ -33,6 +33,19 @@ const exit_unreadable: u8 = 2  // The cli module uses this for a wrong command l
 const exit_rejected: u8 = 3
 
 fn load(files: [cli.File]) -> Schedule {
+  // The library is given every file, whole and under its own name.
+  claim before canning.load(tables) {
+    tables.size == files.size and every at, file in files {
+      tables[at].name == file.text() and any io.read_text(path, _) returned text {
+        path == file.path() and text == tables[at].text
+      }
+    }
+  }
+
+  claim if succeeds {
+    any canning.load(_) returned loaded { identical(loaded, result) }
+  }
+
   canning.load(files.map(file => TableFile { name: file.text(), text: io.read_text(file.path()) }))
 }
 
@@ -63,6 +76,22 @@ fn describe(row: Row) -> List<Text> {
 }
 
 fn run(command: Command) -> Text {
+  // What's printed is the answer that all of the tables give to the question as it was asked.
+  claim if succeeds and command is :lookup(tables, asked) {
+    question = Question {
+      product: Name(asked.product),
+      pack: asked.pack,
+      jar: Name(asked.jar),
+      altitude: asked.altitude,
+    }
+
+    any load(files) returned loaded {
+      identical(files, tables)
+        and loaded.look_up(question) returns row
+        and result == describe(row).join("\n")
+    }
+  }
+
   match command {
     :check(tables) => "{load(tables).rows.size.with_noun("row", "rows")}, with no conflicts"
     :lookup(tables, Lookup { product, pack, jar, altitude }) => {

@@ -163,3 +163,28 @@ test "nor can a file's name or a question do that to a failure" with scenarios {
     expect failed.stderr.trim_suffix("\n").char_list().all(c => not c.is_unsafe_to_print())
   })
 }
+
+test "both commands read every table that they're given" with scenarios {
+  with_tool(() => {
+    for n in 1..=4 {
+      write_file("t{n}.csv", one_row_table("{n}0", "none").replace("starroot", "food {n}"))
+    }
+
+    tables = "t1.csv t2.csv t3.csv t4.csv"
+    expect run_command("check {tables}") == CommandResult { stdout: "4 rows, with no conflicts\n" }
+    expect run_command("check {tables} t4.csv").exit_code == 3
+    for n in 1..=4 {
+      options = pint_at_sea_level.replace("starroot", "'food {n}'")
+      expect run_command("lookup {tables} {options}").stdout
+        .starts_with("Time:     {n}0 minutes\nPressure: none listed\nRow:      t{n}.csv line 2 (")
+    }
+  })
+}
+
+test "a file that isn't UTF-8 stops them all" with scenarios {
+  with_tool(() => {
+    write_file("latin.csv", concat([header_line, "pur", [0xe9], "e,raw,pint,0 m,1 m,5,none,x\n"]))
+    answer = look_up_sample("latin.csv {pint_at_sea_level}")
+    expect answer.exit_code == 2 and answer.stdout == ""
+  })
+}
