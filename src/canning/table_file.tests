@@ -46,6 +46,31 @@ test "a spreadsheet's marks, quotes, capitals and blank rows are understood" {
   expect rows[0].source == `"A", p. 2` and rows[0].location.line == 4
 }
 
+table Filler   | text: Str     | line_count: Int {
+  empty        | ""            | 1
+  commas       | ",,,,,,,"     | 1
+  spaces       | " ,\t,\u{a0}" | 1
+  quoted_break | "\"\n\","     | 2
+}
+
+test "a row's line counts the blank ones before it" (gaps: List<List<Filler>>, is_crlf: Bool) {
+  ending = if is_crlf { "\r\n" } else { "\n" }
+  var text = header_line.trim() + ending, line = 2, expected = List<Int>()
+  for gap in gaps {
+    for filler in gap {
+      text += filler.text + ending
+      line += filler.line_count
+    }
+
+    text += good_row + ending
+    expected.push(line)
+    line += 1
+  }
+
+  expect read_rows("t", text).map(row => row.location.line) == expected
+  expect complaint(text + "x") == "t line {line}: a row must have 8 cells, and this has 1"
+}
+
 test "a pressure keeps its unit" {
   text = each("11 psi", "15 lb", "69 kPa", "0.75 bar")
   expect read_rows("t", with_cell(:pressure, text))[1].pressure.map(found => "{found}") == text
@@ -65,8 +90,10 @@ test "the shortest and longest times, and those where a small number would overf
 type Hundredths = Int where it > 0
 
 test "a pressure keeps its digits" (hundredths: Hundredths, unit: PressureUnit) {
-  expect row_with(:pressure, "{hundredths_text(hundredths)} {unit.symbol}").pressure
-    == Pressure { amount: Amount.units(hundredths), unit }
+  number = hundredths_text(hundredths)
+  pressure = Pressure { amount: Amount.units(hundredths), unit }
+  expect row_with(:pressure, "{number} {unit.symbol}").pressure == pressure
+  expect "{pressure}" == "{number.trim_suffix("0").trim_suffix(".0")} {unit.symbol}"
 }
 
 test "spaces of any width around a cell or its words change nothing" {
