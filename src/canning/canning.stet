@@ -24,6 +24,8 @@ pub data TableFile { name: Text, text: Text }
 // Loads all of the tables or none. Rows conflict across tables just as they do within one.
 pub fn load(files: [TableFile]) -> Schedule fails InvalidTable | Conflict uses nothing {
   spec entries = entries_in(files)
+  claim never panics
+  claim terminates
   claim if succeeds { are_listed(result.rows, entries) }
   claim (fails InvalidTable(_)) == any file in files { not format.is_table(file.text) }
   claim if fails InvalidTable(invalid) {

@@ -33,6 +33,8 @@ pub fn Schedule.new(take rows: List<Row>) -> Schedule fails Conflict {
 
 // Returns the one row that lists the case, or else says which part of the question didn't match.
 pub fn Schedule.look_up(self, question: Question) -> Row fails Refusal {
+  claim never panics
+  claim terminates
   claim succeeds == any row in @rows { row.answers(question) }
   claim if succeeds { @rows.has(result) and result.answers(question) }
   claim if fails Refusal(refusal) { refusal.question == question and refusal.is_true_of(@rows) }
