@@ -28,7 +28,6 @@ pub fn read_with_unit(text: Str) -> (Amount, Text)? {
   }
 
   (number, unit) = unicode.split_prefix_where(unicode.trim(text), c => c is '0'..='9' | '.' | '-')
-  prove number.size == number_size(unicode.trim(text))
   prove number == unicode.trim(text)[..number.size] and unit == unicode.trim(text)[number.size..]
 
   // In much of the world "1.000" is a thousand, so it mustn't be read as one.

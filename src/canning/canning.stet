@@ -43,7 +43,6 @@ pub fn load(files: [TableFile]) -> Schedule fails InvalidTable | Conflict uses n
   var rows = List<Row>()
   for done, file in files {
     invariant are_listed(rows, entries_in(files[..done]))
-    invariant every earlier in files[..done] { format.is_table(earlier.text) }
 
     rows.append(table_file.read_rows(file.name, file.text))
   }

@@ -89,8 +89,7 @@ fn listed_jars(question: Question, rows: [Row]) -> List<Name> {
   claim are_jars_for(result, question, rows)
 
   var jars = List<Name>(), seen = Set<Text>()
-  for done, row in rows {
-    invariant are_jars_for(jars, question, rows[..done])
+  for row in rows {
     invariant every key: Text {
       seen.has(key) == any jar in jars { jar.key == key }
     }

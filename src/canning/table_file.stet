@@ -49,12 +49,10 @@ pub fn read_rows(file: Str, text: Str) -> List<Row> fails InvalidTable {
 
   var rows = List<Row>()
   while next_row(edit reader, file) {
-    invariant is_ready(reader)
     invariant format.is_csv(csv.without_bom(text, true)) == format.is_csv(reader.remaining())
     invariant rows.size <= body.size and body[rows.size..] == format.lines_in(reader.remaining())
     invariant every at, row in rows { format.lists(body[at], row) and row.location.file == file }
 
-    prove rows.size < body.size and format.has_cells(body[rows.size], reader.row)
     prove every row: Row {
       format.lists(body[rows.size], row) == format.is_written_as(row, reader.row)
     } by {
@@ -89,6 +87,8 @@ fn next_row(edit reader: csv.Reader, file: Str) -> Bool fails InvalidTable {
 
   loop {
     invariant is_ready(reader)
+
+    // All that has been skipped was good CSV, and blank.
     invariant format.is_csv(unread) == format.is_csv(reader.remaining())
     invariant lines == format.lines_in(reader.remaining())
 
