@@ -76,7 +76,7 @@ fn describe(row: Row) -> List<Text> {
 }
 
 fn run(command: Command) -> Text {
-  // What's printed is the answer that all of the tables give to the question as it was asked.
+  // A lookup returns the answer that all of the tables give to the question as it was asked.
   claim if succeeds and command is :lookup(tables, asked) {
     question = Question {
       product: Name(asked.product),
@@ -106,6 +106,15 @@ fn report(exit_code: u8, message: Str) -> u8 {
 }
 
 fn main() -> u8 {
+  // An answer is printed only if the user's command succeeded, and then just as it was returned.
+  claim before run(given) {
+    any cli.read<Command>(_, _, _, _, _) returned typed { identical(typed, given) }
+  }
+
+  claim before Console.print(printed) {
+    any run(_) returned answer { printed == answer }
+  }
+
   // If an option is given twice, taking either value would be a guess.
   command = cli.read<Command>("canning", reject_repeats: true) catch e { return cli.report(e) }
   output = run(command) catch failure {
