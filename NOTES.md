@@ -25,7 +25,10 @@
 - A band with no altitude in it is rejected, and a band of one altitude isn't. Altitudes may be
   below sea level, but a band from `0 ft` doesn't cover those.
 - A cell with a line break or another control character inside it is rejected.
-- Blank rows are skipped. A table with only its header loads, and answers nothing.
+- A row with nothing but white space in its cells is skipped. Any other line, even a note, has to be
+  a whole row. A table with only its header loads, and answers nothing.
 - Names also match regardless of invisible characters, and of how an accent was typed.
-- A refusal lists the jars or bands that the tables do have, but never a time or a pressure.
+- A refusal lists the jars or bands that the tables do have, but never a time or a pressure. A jar
+  is listed once, as it's first spelled.
+- A control character in a file's name or a question is never printed as it is.
 - An option that's given twice is a wrong command line.

@@ -78,21 +78,39 @@ both rows. `look_up` fails with a `Refusal`, whose `mismatch` is `:product`, `:p
 `:altitude`. Each prints as a message for a person.
 
 ## What's proved, and what's tested
-Once the rows and the question have been read, these are proved for every input:
-- An answer is one of the rows, unchanged, and that row lists your product, pack, jar and altitude.
-  If there is such a row, you get it.
+These are proved for every input, from the text of your tables to the answer. The table format that
+the proofs go by is written out in src/canning/format.stet.
+- Every line of every table, apart from the header and blank lines, becomes one row, in order. Its
+  time, pressure, pack and altitudes are those in its cells, however large the numbers are.
+- Tables are rejected as invalid just when one of them isn't CSV, lacks the header, or has a line
+  with a missing or unclear cell or an empty band. The failure names such a table.
+- Otherwise they're rejected as a conflict just when two lines, in one table or in two, have the same
+  product, pack and jar and their bands overlap. The failure holds two such rows.
+- So at most one row answers any question, even exactly on a boundary. Feet and meters are compared
+  without rounding.
+- An answer is written on a line of the table that it names, and that line lists your product, pack,
+  jar and altitude. If any line lists your case, you get its time, pressure and source.
 - Otherwise you're refused, and the part that's blamed is the first of product, pack, jar and
-  altitude that the rows don't list.
-- Rows are rejected as a conflict just when two of them have the same product, pack and jar and
-  their bands overlap. The failure holds two such rows.
-- So at most one row answers any question, even exactly on a boundary, and no row asks more time or
-  another pressure for your case than you're given.
-- Feet and meters are compared without rounding.
+  altitude that the rows don't list. A refusal of the jar lists each jar for your product and pack
+  once, and a refusal of the altitude lists just the bands for your product, pack and jar.
+- `load` and `look_up` always end and never panic, unless memory runs out.
+- The command gives the library every file that you name, and `lookup` asks it your question. An
+  answer that it prints has the row's time on the first of four lines, and no line holds a control
+  character.
 
-These are only tested: reading tables, altitudes and the command line, which spellings count as the
-same name, line numbers, the jars and bands that a refusal lists, all that's printed, and the label
-on the sample data. The tests compare the whole library with an independent model on generated
-tables, and run the built command on 200,000 rows.
+The proofs rely on the claims of Stet's own libraries, such as how CSV is split into cells and how a
+decimal is read. They stop at these, which are only tested:
+- Which spellings count as the same name, and how extra spaces are dropped from a name, a source or
+  the end of a band. The claims use the same two functions as the code, `Name.new` and
+  `single_spaced`. Times and pressures pass through neither.
+- Line numbers, and which fault a rejected table is blamed for.
+- How a pressure, a row, a source, a count, a refusal or a rejection is printed, and that a failure's
+  message holds no control character.
+- Splitting the command line into options, and the exit codes.
+- The label on the sample data.
+
+The tests compare the whole library with an independent model on generated tables, try generated
+names, times, pressures and blank lines, and run the built command on 200,000 rows.
 
 Loading two million rows takes about 3 seconds and 1 GB. Bands for the same product, pack and jar
 are compared in pairs, so 10,000 of those take 0.3 seconds, and 100,000 take about a minute.

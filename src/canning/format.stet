@@ -46,6 +46,7 @@ pub spec fn body_of(text: Str) -> [Line] {
 
 pub spec fn is_csv(text: [u8]) -> Bool { csv.is_table(text, ',', Size.largest()) }
 
+// The lines of some CSV, without the blank ones.
 pub spec fn lines_in(text: [u8]) -> [Line] {
   csv.table_of(text, ',').filter(line => not is_blank(line))
 }
@@ -60,10 +61,12 @@ pub spec fn is_header(line: Line) -> Bool {
   any cells: List<Text> { has_cells(line, cells) and are_column_names(cells) }
 }
 
+// The line is clear, and this row is what it says.
 pub spec fn lists(line: Line, row: Row) -> Bool {
   any cells: List<Text> { has_cells(line, cells) and is_written_as(row, cells) }
 }
 
+// The csv package describes a cell as bytes, and the readers take it as text.
 pub spec fn has_cells(line: Line, cells: [Text]) -> Bool {
   line.size == cells.size and every at in 0..cells.size { line[at] == cells[at].bytes }
 }
