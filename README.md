@@ -84,8 +84,8 @@ the proofs go by is written out in src/canning/format.stet.
   time, pressure, pack and altitudes are those in its cells, however large the numbers are.
 - Tables are rejected as invalid just when one of them isn't CSV, lacks the header, or has a line
   with a missing or unclear cell or an empty band. The failure names such a table.
-- Otherwise they're rejected as a conflict just when two lines, in one table or in two, have the same
-  product, pack and jar and their bands overlap. The failure holds two such rows.
+- Otherwise they're rejected as a conflict just when two lines, in one table or in two, have the
+  same product, pack and jar and their bands overlap. The failure holds two such rows.
 - So at most one row answers any question, even exactly on a boundary. Feet and meters are compared
   without rounding.
 - An answer is written on a line of the table that it names, and that line lists your product, pack,

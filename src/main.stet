@@ -76,6 +76,11 @@ fn describe(row: Row) -> List<Text> {
 }
 
 fn run(command: Command) -> Text {
+  // A check passes only if all of the tables load together.
+  claim if succeeds and command is :check(tables) {
+    any load(files) returned _ { identical(files, tables) }
+  }
+
   // A lookup returns the answer that all of the tables give to the question as it was asked.
   claim if succeeds and command is :lookup(tables, asked) {
     question = Question {
