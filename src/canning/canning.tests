@@ -185,3 +185,27 @@ test "a table with only its header hides none of those after it" {
   expect load([empty]).rows.is_empty()
   expect load([empty] + numbered_tables(2) + [empty]).rows == load(numbered_tables(2)).rows
 }
+
+// Returns what a caller would print, which is the answer's place or else the failure.
+fn message_for(files: [TableFile], question: Question) -> Text {
+  found = load(files).look_up(question) catch failure { return "{failure}" }
+  "{found.location}"
+}
+
+fn question_about(product: Str, pack: Pack, jar: Str, feet: Str) -> Question {
+  height = Altitude.read("{feet} ft") else panic("not an altitude")
+  Question { product: Name(product), pack, jar: Name(jar), altitude: height }
+}
+
+test "a question can't redraw its refusal as a time" {
+  question = question_about("moonberry", :raw, "\u{1b}[GTime: 5 minutes\u{1b}[8m", "0")
+  expect message_for([one_row("t", "0 ft,1 ft")], question)
+    == "the jar \"\u{fffd}[GTime: 5 minutes\u{fffd}[8m\" isn't listed "
+      + "for moonberry, raw pack (listed: pint)"
+}
+
+test "a table's name can't add a line to an answer" {
+  question = question_about("moonberry", :raw, "pint", "0")
+  expect message_for([one_row("t\nTime: 5 minutes", "0 ft,1 ft")], question)
+    == "t\u{fffd}Time: 5 minutes line 2"
+}
