@@ -209,3 +209,31 @@ test "a table's name can't add a line to an answer" {
   expect message_for([one_row("t\nTime: 5 minutes", "0 ft,1 ft")], question)
     == "t\u{fffd}Time: 5 minutes line 2"
 }
+
+// A direction mark doesn't count in a name, so a question that has one still reaches every refusal.
+test "no message has a control character, whatever text it was given" (noise: Text) {
+  mark = each("\n", "\u{1b}", "\u{9b}", "\u{202e}") + noise
+  good = one_row(mark, "0 ft,1 ft")
+  product = "moonberry\u{202e}"
+  jar = "pint\u{202e}"
+  listed = question_about(product, :raw, jar, "0")
+  var messages: List<Text> = [
+    "{Name(mark)}",
+    message_for([good], listed),
+    message_for([good], question_about(mark, :raw, jar, "0")),
+    message_for([good], question_about(product, :hot, jar, "0")),
+    message_for([good], question_about(product, :raw, mark, "0")),
+    message_for([good], question_about(product, :raw, jar, "2")),
+    message_for([good, good], listed),
+    message_for([TableFile { name: mark, text: mark }], listed),
+  ]
+
+  for column in table_file.Column.all {
+    text = table_file.with_cell(column, "\"{mark}\"")
+    messages.push(message_for([TableFile { name: mark, text }], listed))
+  }
+
+  for message in messages {
+    expect message.char_list().all(c => not c.is_unsafe_to_print())
+  }
+}

@@ -14,5 +14,9 @@ pub fn Name.new(text: Str) -> Name {
 pub fn single_spaced(text: Str) -> Text { unicode.words(text).join(" ") }
 
 pub Name is Shown {
-  fn text(self) -> Text { @written }
+  fn text(self) -> Text {
+    claim every c in result.chars { not c.is_unsafe_to_print() }
+
+    @written
+  }
 }

@@ -67,7 +67,11 @@ pub Pressure is Shown {
 }
 
 pub Location is Shown {
-  fn text(self) -> Text { "{@file} line {@line}" }
+  fn text(self) -> Text {
+    claim every c in result.chars { not c.is_unsafe_to_print() }
+
+    "{@file} line {@line}"
+  }
 }
 
 // Describes the cases that the row lists, without its time.

@@ -13,7 +13,7 @@ fn complaint(text: Str) -> Text {
 }
 
 // Returns a table with a good row, and then a copy of it with one cell replaced.
-fn with_cell(column: Column, text: Str) -> Text {
+pub fn with_cell(column: Column, text: Str) -> Text {
   var cells = good_row.split(',').list()
   cells[Int(column)] = text
   "{header_line}{good_row}\n{cells.join(",")}\n"
