@@ -64,7 +64,6 @@ fn describe(row: Row) -> List<Text> {
 
   pressure = row.pressure.map(listed => "{listed}") else "none listed"
 
-  // A file's name, unlike a cell, hasn't been checked for control characters.
   lines: List<Text> = [
     "Time:     {row.minutes.with_noun("minute", "minutes")}",
     "Pressure: {pressure}",

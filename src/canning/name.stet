@@ -1,4 +1,5 @@
 // The names of products and jars.
+import printf
 import unicode
 
 // Two names mean the same thing if their keys are equal. A key ignores case, the width of spaces,
@@ -13,10 +14,11 @@ pub fn Name.new(text: Str) -> Name {
 
 pub fn single_spaced(text: Str) -> Text { unicode.words(text).join(" ") }
 
+// A name in a question, unlike one in a cell, hasn't been checked for control characters.
 pub Name is Shown {
   fn text(self) -> Text {
     claim every c in result.chars { not c.is_unsafe_to_print() }
 
-    @written
+    printf.replace_control_chars(@written)
   }
 }

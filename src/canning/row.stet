@@ -1,4 +1,5 @@
 // A row of a tested table, and the questions that it answers.
+import printf
 import ./altitude { Altitude }
 import ./amount { Amount }
 import ./band { Band }
@@ -66,11 +67,12 @@ pub Pressure is Shown {
   fn text(self) -> Text { amount.with_unit(@amount, @unit.symbol) }
 }
 
+// A file's name, unlike a cell, hasn't been checked for control characters.
 pub Location is Shown {
   fn text(self) -> Text {
     claim every c in result.chars { not c.is_unsafe_to_print() }
 
-    "{@file} line {@line}"
+    printf.replace_control_chars("{@file} line {@line}")
   }
 }
 
