@@ -57,6 +57,14 @@ fn describe(row: Row) -> List<Text> {
       + decimal_with_commas(row.minutes)
       + if row.minutes == 1 { " minute" } else { " minutes" }
 
+  // The pressure is never left out, and the source is never cut short.
+  claim if row.pressure is some(listed) {
+    result[1] == printf.replace_control_chars("Pressure: {listed}")
+  }
+
+  claim if row.pressure is none { result[1] == "Pressure: none listed" }
+  claim result[3] == printf.replace_control_chars("Source:   {row.source}")
+
   // Nothing can add a line to an answer, or redraw one on a terminal.
   claim every line in result {
     every c in line.chars { not c.is_unsafe_to_print() }
@@ -118,6 +126,9 @@ fn main() -> u8 {
   claim before Console.print(printed) {
     any run(_) returned answer { printed == answer }
   }
+
+  // Nor is an answer ever held back.
+  claim after run(_) returned answer { Console.print(answer) called }
 
   // If an option is given twice, taking either value would be a guess.
   command = cli.read<Command>("canning", reject_repeats: true) catch e { return cli.report(e) }
