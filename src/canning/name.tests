@@ -62,3 +62,23 @@ test "a long name counts to its last letter" {
 }
 
 test "the order of words counts" { expect Name("1 2 pint").key != Name("2 1 pint").key }
+
+test "no digit, fraction, letter or sign is taken for another" {
+  signs = List.filled_by(94, n => Char(u8(33 + n))) + "¼½¾⅓⅔⅛°×".char_list()
+  names = signs.map(sign => (Name("1{sign} l").key, sign.lower_ascii()))
+  for a in names {
+    for b in names { expect (a.0 == b.0) == (a.1 == b.1) }
+  }
+}
+
+// NOTES.md asks the owner about these.
+test "Turkish capitals and look-alike characters make other names" {
+  (a, b) = each(
+    ("İncir", "incir"),
+    ("KIRMIZI", "kırmızı"),
+    ("farmer's", "farmer\u{2019}s"),
+    ("pint\u{fffc}", "pint"),
+  )
+
+  expect Name(a).key != Name(b).key
+}

@@ -89,6 +89,34 @@ test "nothing is borrowed from a similar product, pack or jar" {
     == `the jar "half pint" isn't listed for moonberry, raw pack (listed: pint; quart)`
 }
 
+test "a refusal names the pack that was asked for" {
+  (listed, other) = each((Pack.raw, Pack.hot), (Pack.hot, Pack.raw))
+  (pack, jar, expected) = each(
+    (other, "pint", "{other} pack isn't listed for moonberry"),
+    (listed, "cup", "the jar \"cup\" isn't listed for moonberry, {listed} pack (listed: pint)"),
+    (
+      listed,
+      "pint",
+      "the altitude 2 ft isn't listed for moonberry, {listed} pack, pint (listed: 0 ft to 1 ft)",
+    ),
+  )
+
+  schedule = Schedule([row_at(1, "moonberry", listed, "pint", "0 ft", "1 ft")])
+  question = Question {
+    product: Name("moonberry"),
+    pack,
+    jar: Name(jar),
+    altitude: altitude_of("2 ft"),
+  }
+
+  _ = schedule.look_up(question) catch refusal {
+    expect "{refusal}" == expected
+    return
+  }
+
+  panic("the question was answered")
+}
+
 test "a refusal lists a jar once, as it's first spelled" {
   schedule = Schedule([
     row_at(1, "moonberry", :raw, "pint", "0 ft", "1000 ft"),
