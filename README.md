@@ -24,7 +24,7 @@ canning: refused: the jar "quart" isn't listed for starroot, hot pack (listed: p
 ```
 
 It exits with 0 for an answer, 1 for a refusal, 2 for a wrong command line or a file that can't be
-read as UTF-8 text, and 3 for a rejected table.
+read as UTF-8 text, 3 for a rejected table, and 101 if the answer can't be written.
 
 ## Tables
 A table is a CSV file with just these columns, in this order. No cell may be blank.
@@ -50,6 +50,8 @@ starroot,raw,pint,above 1000 ft,3000 ft,41,12.5 psi,MADE UP
   can't be misread.
 - If two rows could answer the same question, nothing loads, and both rows are named. So `0 ft` to
   `1000 ft` can't be followed by a band from `1000 ft`. Write `above 1000 ft`.
+- Spell a name the same way in every row. A curly and a straight apostrophe make different names,
+  and so do the Turkish `İ` and `i`, or `I` and `ı`. Rows with different names never conflict.
 - Gaps are allowed, and an altitude in one is refused. If a band ends at `1000 ft` and the next
   starts at `1001 ft`, then 305 m (1000.66 ft) gets no answer.
 - A question doesn't name the canner. Keep tables for different canners or gauges apart, or put the
@@ -81,7 +83,8 @@ both rows. `look_up` fails with a `Refusal`, whose `mismatch` is `:product`, `:p
 These are proved for every input, from the text of your tables to the answer. The table format that
 the proofs go by is written out in src/canning/format.stet.
 - Every line of every table, apart from the header and blank lines, becomes one row, in order. Its
-  time, pressure, pack and altitudes are those in its cells, however large the numbers are.
+  time, pressure, pack and altitudes are those in its cells. A number that's too large to hold counts as
+  unclear.
 - Tables are rejected as invalid just when one of them isn't CSV, lacks the header, or has a line
   with a missing or unclear cell or an empty band. The failure names such a table.
 - Otherwise they're rejected as a conflict just when two lines, in one table or in two, have the
@@ -94,9 +97,10 @@ the proofs go by is written out in src/canning/format.stet.
   altitude that the rows don't list. A refusal of the jar lists each jar for your product and pack
   once, and a refusal of the altitude lists just the bands for your product, pack and jar.
 - `load` and `look_up` always end and never panic, unless memory runs out.
+- A name, or a row's file and line, never prints with a control character in it.
 - The command gives the library every file that you name, and `lookup` asks it your question. An
-  answer that it prints has the row's time on the first of four lines, and no line holds a control
-  character.
+  answer has four lines, which hold the row's time, its pressure if it has one, and its source. No
+  line holds a control character.
 
 The proofs rely on the claims of Stet's own libraries, such as how CSV is split into cells and how a
 decimal is read. They stop at these, which are only tested:
@@ -104,9 +108,10 @@ decimal is read. They stop at these, which are only tested:
   the end of a band. The claims use the same two functions as the code, `Name.new` and
   `single_spaced`. Times and pressures pass through neither.
 - Line numbers, and which fault a rejected table is blamed for.
-- How a pressure, a row, a source, a count, a refusal or a rejection is printed, and that a failure's
-  message holds no control character.
-- Splitting the command line into options, and the exit codes.
+- How a pressure's digits and unit are written, how a row, a count, a refusal or a rejection is
+  printed, and that the rest of a failure's message holds no control character.
+- Splitting the command line into options, the exit codes, and that the command fails only when the
+  command line, a file or the library does.
 - The label on the sample data.
 
 The tests compare the whole library with an independent model on generated tables, try generated

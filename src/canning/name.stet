@@ -3,8 +3,9 @@ import printf
 import unicode
 
 // Two names mean the same thing if their keys are equal. A key ignores case, the width of spaces,
-// how an accent was typed and invisible characters, so that none of those can hide a conflict
-// between rows. It ignores nothing else: "pint" isn't "pints", and "500 ml" isn't "0.5 l".
+// how an accent was typed and Unicode's ignorable characters, so that none of those can hide a
+// conflict between rows. It ignores nothing else: "pint" isn't "pints", and "500 ml" isn't "0.5 l".
+// Case follows Unicode's default rules, which don't pair the Turkish İ with i, or I with ı.
 pub type Name { pub readonly written: Text, pub readonly key: Text }
 
 pub fn Name.new(text: Str) -> Name {
