@@ -83,8 +83,8 @@ both rows. `look_up` fails with a `Refusal`, whose `mismatch` is `:product`, `:p
 These are proved for every input, from the text of your tables to the answer. The table format that
 the proofs go by is written out in src/canning/format.stet.
 - Every line of every table, apart from the header and blank lines, becomes one row, in order. Its
-  time, pressure, pack and altitudes are those in its cells. A number that's too large to hold counts as
-  unclear.
+  time, pressure, pack and altitudes are those in its cells. A number that's too large to hold
+  counts as unclear.
 - Tables are rejected as invalid just when one of them isn't CSV, lacks the header, or has a line
   with a missing or unclear cell or an empty band. The failure names such a table.
 - Otherwise they're rejected as a conflict just when two lines, in one table or in two, have the

@@ -133,6 +133,14 @@ test "a time and a pressure of any size are printed with the table's digits" wit
   })
 }
 
+test "a long source is printed whole" with scenarios {
+  source = "made up ".repeat(1000) + "page 2"
+  with_tool(() => {
+    write_file("t.csv", one_row_table("85", "none").replace("made up", source))
+    expect run_command("lookup t.csv {pint_at_sea_level}").stdout.ends_with("Source:   {source}\n")
+  })
+}
+
 test "a file's name can't add a line to an answer, or redraw it" with scenarios {
   mark = each("\n", "\r", "\u{1b}", "\u{9b}", "\u{202e}")
   with_tool(() => {
