@@ -71,7 +71,7 @@ test "no digit, fraction, letter or sign is taken for another" {
   }
 }
 
-// NOTES.md asks the owner about these.
+// Matching these would also join different words, such as ılık and ilik.
 test "Turkish capitals and look-alike characters make other names" {
   (a, b) = each(
     ("İncir", "incir"),
