@@ -89,8 +89,10 @@ pub spec fn are_column_names(cells: [Text]) -> Bool {
 pub spec fn is_written_as(row: Row, cells: [Text]) -> Bool {
   [product, pack, jar, bottom, top, minutes, pressure, source] = cells else return false
   is_name(row.product, product)
-    and is_pack(row.pack, pack)
-    and is_name(row.jar, jar)
+    and row.packs is [only_pack]
+    and is_pack(only_pack, pack)
+    and row.jars is [only_jar]
+    and is_name(only_jar, jar)
     and is_band(row.band, bottom, top)
     and (any height: i128 { row.band.holds(height) })
     and is_number(row.minutes, minutes)

@@ -18,11 +18,11 @@ pub spec fn Refusal.is_true_of(self, rows: [Row]) -> Bool {
   asked = @question
   has_product = any row in rows { row.product.key == asked.product.key }
   has_pack = any row in rows {
-    row.product.key == asked.product.key and row.pack == asked.pack
+    row.product.key == asked.product.key and row.packs.has(asked.pack)
   }
 
   has_jar = any row in rows {
-    row.product.key == asked.product.key and row.pack == asked.pack and row.jar.key == asked.jar.key
+    row.product.key == asked.product.key and row.packs.has(asked.pack) and row.lists_jar(asked.jar)
   }
 
   match @mismatch {
@@ -39,13 +39,15 @@ pub spec fn Refusal.is_true_of(self, rows: [Row]) -> Bool {
 spec fn are_jars_for(jars: [Name], asked: Question, rows: [Row]) -> Bool {
   are_listed = every jar in jars {
     any row in rows {
-      row.product.key == asked.product.key and row.pack == asked.pack and row.jar == jar
+      row.product.key == asked.product.key and row.packs.has(asked.pack) and row.jars.has(jar)
     }
   }
 
   are_complete = every row in rows {
-    if row.product.key == asked.product.key and row.pack == asked.pack {
-      any jar in jars { jar.key == row.jar.key }
+    if row.product.key == asked.product.key and row.packs.has(asked.pack) {
+      every choice in row.jars {
+        any jar in jars { jar.key == choice.key }
+      }
     }
   }
 
@@ -60,8 +62,8 @@ spec fn are_jars_for(jars: [Name], asked: Question, rows: [Row]) -> Bool {
 spec fn are_bands_for(bands: [Band], asked: Question, rows: [Row]) -> Bool {
   peers = rows.filter(
     row => row.product.key == asked.product.key
-      and row.pack == asked.pack
-      and row.jar.key == asked.jar.key
+      and row.packs.has(asked.pack)
+      and row.lists_jar(asked.jar)
   )
 
   bands == peers.map(row => row.band)
@@ -94,7 +96,10 @@ fn listed_jars(question: Question, rows: [Row]) -> List<Name> {
       seen.has(key) == any jar in jars { jar.key == key }
     }
 
-    if row.has_pack_of(question) and seen.add(row.jar.key) { jars.push(row.jar) }
+    if not row.has_pack_of(question) { continue }
+    for choice in row.jars {
+      if seen.add(choice.key) { jars.push(choice) }
+    }
   }
 
   jars

@@ -25,10 +25,11 @@ pub data Pressure { amount: Amount, unit: PressureUnit } where amount > 0
 // Where a row is written. Lines count from 1, and the header is one of them.
 pub data Location { file: Text, line: Int }
 
+// A row lists every combination of its packs and jars, which are in the order that they're written.
 pub data Row {
   product: Name,
-  pack: Pack,
-  jar: Name,
+  packs: List<Pack>,
+  jars: List<Name>,
   band: Band,
   minutes: Minutes,
   pressure: Pressure?,
@@ -36,19 +37,23 @@ pub data Row {
   location: Location,
 }
 
+pub spec fn Row.lists_jar(self, jar: Name) -> Bool {
+  any listed in @jars { listed.key == jar.key }
+}
+
 // The row lists the question's product, pack and jar, at its altitude.
 pub spec fn Row.answers(self, question: Question) -> Bool {
   @product.key == question.product.key
-    and @pack == question.pack
-    and @jar.key == question.jar.key
+    and @packs.has(question.pack)
+    and @lists_jar(question.jar)
     and @band.holds(question.altitude.micrometers())
 }
 
-// The rows list the same product, pack and jar, and some height is in both of their bands.
+// The rows have a product, a pack, a jar and a height in common.
 pub spec fn Row.conflicts_with(self, other: Row) -> Bool {
   @product.key == other.product.key
-    and @pack == other.pack
-    and @jar.key == other.jar.key
+    and (any pack in @packs { other.packs.has(pack) })
+    and (any jar in @jars { other.lists_jar(jar) })
     and any height: i128 { @band.holds(height) and other.band.holds(height) }
 }
 
@@ -56,11 +61,11 @@ pub spec fn Row.conflicts_with(self, other: Row) -> Bool {
 pub fn Row.has_product_of(self, question: Question) -> Bool { @product.key == question.product.key }
 
 pub fn Row.has_pack_of(self, question: Question) -> Bool {
-  @has_product_of(question) and @pack == question.pack
+  @has_product_of(question) and @packs.has(question.pack)
 }
 
 pub fn Row.has_jar_of(self, question: Question) -> Bool {
-  @has_pack_of(question) and @jar.key == question.jar.key
+  @has_pack_of(question) and @jars.any(jar => jar.key == question.jar.key)
 }
 
 pub Pressure is Shown {
@@ -77,4 +82,8 @@ pub Location is Shown {
 }
 
 // Describes the cases that the row lists, without its time.
-pub fn Row.coverage(self) -> Text { "{@product}, {@pack} pack, {@jar}, {@band}" }
+pub fn Row.coverage(self) -> Text {
+  "{@product}, {joined(@packs)} pack, {joined(@jars)}, {@band}"
+}
+
+fn joined<T: Shown>(choices: [T]) -> Text { choices.map(choice => "{choice}").join(" or ") }

@@ -58,11 +58,21 @@ pub proof fn at_most_one_row_answers(schedule: Schedule, question: Question, i: 
   claim not (schedule.rows[i].answers(question) and schedule.rows[j].answers(question))
 }
 
-// Only rows for the same product, pack and jar need their bands compared.
+// Only rows that share a product, pack and jar need their bands compared.
 data Group { product: Text, pack: Pack, jar: Text }
 
-fn group_of(row: Row) -> Group {
-  Group { product: row.product.key, pack: row.pack, jar: row.jar.key }
+spec fn Group.includes(self, row: Row) -> Bool {
+  @product == row.product.key and row.packs.has(@pack) and any jar in row.jars { jar.key == @jar }
+}
+
+fn groups_of(row: Row) -> List<Group> {
+  claim every group: Group { result.has(group) == group.includes(row) }
+
+  row.packs.flat_map(pack => row.jars.map(jar => Group {
+    product: row.product.key,
+    pack,
+    jar: jar.key,
+  }))
 }
 
 // Returns the positions of two rows that conflict.
@@ -74,19 +84,25 @@ fn find_conflict(rows: [Row]) -> (Int, Int)? {
   for later, row in rows {
     invariant has_no_conflict(rows[..later])
     invariant every i in 0..later {
-      positions.get(group_of(rows[i])) is some(listed) and listed.has(i)
+      every group: Group {
+        if group.includes(rows[i]) { positions.get(group) is some(listed) and listed.has(i) }
+      }
     }
 
     invariant every group, listed in positions {
-      every i in listed { 0 <= i < later and group_of(rows[i]) == group }
+      every i in listed { 0 <= i < later and group.includes(rows[i]) }
     }
 
-    edit peers = positions.get_or_insert(group_of(row), [])
-    if peers.first_where(i => rows[i].band.overlaps(row.band)) is some(earlier) {
-      return (earlier, later)
-    }
+    for group in take groups_of(row) {
+      edit peers = positions.get_or_insert(group, [])
 
-    peers.push(later)
+      // A row that's built by hand may repeat a choice, and so meet itself here.
+      if peers.first_where(i => i != later and rows[i].band.overlaps(row.band)) is some(earlier) {
+        return (earlier, later)
+      }
+
+      peers.push(later)
+    }
   }
 
   none

@@ -6,8 +6,8 @@ import ./row { Location }
 fn row_at(line: Int, product: Str, pack: Pack, jar: Str, bottom: Str, top: Str) -> Row {
   Row {
     product: Name(product),
-    pack,
-    jar: Name(jar),
+    packs: [pack],
+    jars: [Name(jar)],
     band: band_of(bottom, top),
     minutes: 10 * line,
     pressure: none,
@@ -51,7 +51,6 @@ test "a conflict names both rows, however far apart they are and however they're
 
 // Returns the time that the made-up rows give, or the refusal.
 fn ask(product: Str, pack: Pack, jar: Str, altitude: Str) -> Text {
-  schedule = Schedule(made_up_rows())
   question = Question {
     product: Name(product),
     pack,
@@ -59,6 +58,11 @@ fn ask(product: Str, pack: Pack, jar: Str, altitude: Str) -> Text {
     altitude: altitude_of(altitude),
   }
 
+  answer_from(made_up_rows(), question)
+}
+
+fn answer_from(rows: [Row], question: Question) -> Text {
+  schedule = Schedule(rows)
   row = schedule.look_up(question) catch refusal { return "{refusal}" }
   "{row.minutes} min"
 }
@@ -133,4 +137,43 @@ test "a refusal lists a jar once, as it's first spelled" {
 
 test "a schedule with no rows refuses everything" (question: Question) {
   expect Schedule([]).look_up(question) fails Refusal { question, mismatch: :product }
+}
+
+fn row_with_choices(line: Int, packs: [Pack], jars: [Str]) -> Row {
+  plain = row_at(line, "moonberry", :raw, "pint", "0 ft", "1000 ft")
+  Row { ..plain, packs, jars: jars.map(jar => Name(jar)) }
+}
+
+fn moonberry_in(pack: Pack, jar: Str) -> Question {
+  Question { product: Name("moonberry"), pack, jar: Name(jar), altitude: altitude_of("0 ft") }
+}
+
+test "a row answers for every combination of its choices" {
+  rows = [row_with_choices(1, [:hot, :raw], ["cup", "Pint", "quart"])]
+  expect answer_from(rows, moonberry_in(each(Pack.all), each("cup", "pint", "quart"))) == "10 min"
+}
+
+test "a question is never split, and its refusal lists the jars for its pack singly" {
+  rows = [
+    row_with_choices(1, [:raw], ["cup", "quart"]),
+    row_with_choices(2, [:raw, :hot], ["pint", "1 L"]),
+    row_with_choices(3, [:hot], ["Quart", "gallon"]),
+  ]
+
+  expect answer_from(rows, moonberry_in(:raw, "cup or quart"))
+    == `the jar "cup or quart" isn't listed for moonberry, raw pack (listed: cup; quart; pint; 1 L)`
+}
+
+test "one shared combination is a conflict, which shows all of the rows' choices" {
+  first = row_with_choices(1, [:raw, :hot], ["cup", "pint"])
+  second = row_with_choices(2, [:hot], ["quart", "PINT"])
+  expect Schedule([first, second]) fails Conflict { first, second }
+  expect "{Conflict { first, second }}"
+    == "two rows could answer the same question: "
+      + "t line 1 (moonberry, raw or hot pack, cup or pint, 0 ft to 1000 ft) and "
+      + "t line 2 (moonberry, hot pack, quart or PINT, 0 ft to 1000 ft)"
+}
+
+test "a row never conflicts with itself" {
+  expect Schedule([row_with_choices(1, [:raw, :raw], ["pint", "Pint"])]).rows.size == 1
 }

@@ -133,8 +133,8 @@ fn read_row(cells: [Text], location: Location) -> Row fails Problem {
 
   row = Row {
     product: read_name(product, :product),
-    pack: read_pack(pack),
-    jar: read_name(jar, :jar),
+    packs: [read_pack(pack)],
+    jars: [read_name(jar, :jar)],
     band: read_band(bottom, top),
     minutes: read_minutes(minutes),
     pressure: read_pressure(pressure),

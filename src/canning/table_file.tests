@@ -23,8 +23,8 @@ test "every cell reaches its field" {
   expect read_rows("t", header_line + good_row) == [
     Row {
       product: Name("moonberry"),
-      pack: :raw,
-      jar: Name("pint"),
+      packs: [:raw],
+      jars: [Name("pint")],
       band: band_of("0 ft", "1000 ft"),
       minutes: 85,
       pressure: Pressure { amount: 10.5, unit: :psi },
