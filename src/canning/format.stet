@@ -5,6 +5,7 @@ import unicode
 import ./amount
 import ./band { Band }
 import ./canning { TableFile }
+import ./choices
 import ./name { Name, single_spaced }
 import ./row { Pack, Pressure, Row }
 
@@ -89,10 +90,8 @@ pub spec fn are_column_names(cells: [Text]) -> Bool {
 pub spec fn is_written_as(row: Row, cells: [Text]) -> Bool {
   [product, pack, jar, bottom, top, minutes, pressure, source] = cells else return false
   is_name(row.product, product)
-    and row.packs is [only_pack]
-    and is_pack(only_pack, pack)
-    and row.jars is [only_jar]
-    and is_name(only_jar, jar)
+    and are_packs(row.packs, pack)
+    and are_jars(row.jars, jar)
     and is_band(row.band, bottom, top)
     and (any height: i128 { row.band.holds(height) })
     and is_number(row.minutes, minutes)
@@ -112,6 +111,38 @@ pub spec fn is_safe(cell: Str) -> Bool {
 pub spec fn is_name(name: Name, cell: Str) -> Bool {
   opaque
   is_safe(cell) and name == Name(cell) and name.key != ""
+}
+
+pub spec fn are_packs(packs: [Pack], cell: Str) -> Bool {
+  opaque
+  any listed: List<Text> {
+    are_choices(listed, cell)
+      and packs.size == listed.size
+      and every at in 0..packs.size { is_pack(packs[at], listed[at]) }
+  }
+}
+
+pub spec fn are_jars(jars: [Name], cell: Str) -> Bool {
+  opaque
+  any listed: List<Text> {
+    are_choices(listed, cell)
+      and jars.size == listed.size
+      and every at in 0..jars.size { is_name(jars[at], listed[at]) }
+  }
+}
+
+pub spec fn are_choices(listed: [Text], cell: Str) -> Bool {
+  opaque
+  is_safe(cell) and listed == choices.split(cell) and is_clear_list(listed)
+}
+
+// One choice isn't a list, and may be any name. In a list, none is empty, repeated or has a comma.
+pub spec fn is_clear_list(listed: [Text]) -> Bool {
+  listed.size == 1 or every j in 0..listed.size {
+    Name(listed[j]).key != ""
+      and not listed[j].has(',')
+      and every i in 0..j { Name(listed[i]).key != Name(listed[j]).key }
+  }
 }
 
 pub spec fn is_pack(pack: Pack, cell: Str) -> Bool {

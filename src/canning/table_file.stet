@@ -3,6 +3,7 @@ import csv
 import unicode
 import ./amount
 import ./band { Band, Bottom, Top }
+import ./choices
 import ./format
 import ./name { Name, single_spaced }
 import ./row { Location, Minutes, Pack, Pressure, PressureUnit, Row }
@@ -29,6 +30,7 @@ pub type Problem =
   | wrong_cell_count(Int)
   | control_character(Column)
   | bad_cell(column: Column, text: Text)
+  | unclear_list(column: Column, text: Text)
   | empty_band(Band)
 
 // `file` names the table in answers and failures.
@@ -133,8 +135,8 @@ fn read_row(cells: [Text], location: Location) -> Row fails Problem {
 
   row = Row {
     product: read_name(product, :product),
-    packs: [read_pack(pack)],
-    jars: [read_name(jar, :jar)],
+    packs: read_packs(pack),
+    jars: read_jars(jar),
     band: read_band(bottom, top),
     minutes: read_minutes(minutes),
     pressure: read_pressure(pressure),
@@ -154,6 +156,31 @@ fn read_name(cell: Str, column: Column) -> Name fails Problem {
     found = Name(text)
     if found.key.is_empty() { none } else { some(found) }
   })
+}
+
+fn read_packs(cell: Str) -> List<Pack> fails Problem {
+  claim every packs: List<Pack> {
+    (succeeds and result == packs) == format.are_packs(packs, cell)
+  }
+
+  read_choices(cell, :pack).map(choice => read_pack(choice))
+}
+
+fn read_jars(cell: Str) -> List<Name> fails Problem {
+  claim every jars: List<Name> { (succeeds and result == jars) == format.are_jars(jars, cell) }
+
+  read_choices(cell, :jar).map(choice => read_name(choice, :jar))
+}
+
+fn read_choices(cell: Str, column: Column) -> List<Text> fails Problem {
+  claim every listed: List<Text> {
+    (succeeds and result == listed) == format.are_choices(listed, cell)
+  }
+
+  check_safe(cell, column)
+  found = choices.split(cell)
+  if not choices.are_clear(found) { fail :unclear_list(column, single_spaced(cell)) }
+  found
 }
 
 fn read_pack(cell: Str) -> Pack fails Problem {
@@ -221,6 +248,8 @@ pub InvalidTable is Shown {
       :wrong_cell_count(count) => "a row must have {Column.all.size} cells, and this has {count}"
       :control_character(column) => "{column} has a line break or another control character"
       :bad_cell(column, text) => "{column} is \"{text}\", but must be {column.expected}"
+      :unclear_list(column, text) =>
+        "{column} is \"{text}\", but a list can't have a comma, or an empty or repeated choice"
       :empty_band(band) => "the band {band} has no altitude in it"
     }
 

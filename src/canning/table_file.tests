@@ -122,7 +122,7 @@ test "no cell may be blank" {
 }
 
 table Unclear   | column: Column | text: Str {
-  both_packs    | :pack          | "raw or hot"
+  both_packs    | :pack          | "raw and hot"
   invisible_jar | :jar           | "\u{200b}"
   no_unit       | :altitude_from | "0"
   wrong_way     | :altitude_to   | "above 1000 ft"
@@ -142,6 +142,53 @@ test "an unclear cell is named, with its line" {
     location: Location { file: "t", line: 3 },
     problem: :bad_cell(cell.column, cell.text),
   }
+}
+
+test "a pack or a jar may be a list, which keeps its order" {
+  expect row_with(:pack, "Hot OR raw").packs == [:hot, :raw]
+  expect row_with(:jar, "quart or half  Pint or 1 L").jars
+    == [Name("quart"), Name("half Pint"), Name("1 L")]
+}
+
+test "a product or a source is never split" {
+  text = each("beans or peas", "or", "beans, peas or beans")
+  expect row_with(:product, "\"{text}\"").product == Name(text)
+  expect row_with(:source, "\"{text}\"").source == text
+}
+
+test "a jar that isn't a list may have a comma" {
+  expect row_with(:jar, `"pint, wide mouth"`).jars == [Name("pint, wide mouth")]
+}
+
+test "a list with a comma, or an empty or repeated choice, is unclear" {
+  (column, a, b) = each((Column.pack, "raw", "hot"), (Column.jar, "pint", "1 L"))
+  text = each(
+    "or",
+    "{a} or",
+    "or {a}",
+    "{a} or or {b}",
+    "{a} or \u{200b}",
+    "{a} or {a}",
+    "{a} or {b} or {a.upper_ascii()}",
+    "{a}, or {b}",
+    "{a} or {b},",
+  )
+
+  expect complaint(with_cell(column, "\"{text}\""))
+    == "t line 3: {column} is \"{text}\", "
+      + "but a list can't have a comma, or an empty or repeated choice"
+}
+
+test "a jar is repeated however its name is typed" {
+  expect read_rows("t", with_cell(:jar, "caf\u{e9} or CAF\u{ad}E\u{301}")) fails InvalidTable {
+    problem: :unclear_list(:jar, _),
+    ..,
+  }
+}
+
+test "every choice has to be clear by itself" {
+  expect complaint(with_cell(:pack, each("raw or warm", "warm or hot")))
+    == `t line 3: pack is "warm", but must be raw or hot`
 }
 
 test "a cell can't hide rows or redraw the screen" {

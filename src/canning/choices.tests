@@ -1,0 +1,25 @@
+test "the word or parts choices, in any case and with any spaces" {
+  word = each(" or ", " OR ", "  oR\u{a0}", "\u{3000}Or ", " o\u{ad}r ", " \u{200b}or\u{200b} ")
+  expect split(" half  pint{word}pint{word}1 L ") == ["half pint", "pint", "1 L"]
+}
+
+test "only the whole word does" {
+  cell = each("orb jar", "jar for oranges", "major or-less", "pint/or/quart", "o r", "ór", "")
+  expect split(cell) == [cell]
+}
+
+test "each choice stands alone" { expect split("12 or 16 oz") == ["12", "16 oz"] }
+
+table Word   | text: Str {
+  pint       | "pint"
+  capital    | "PINT"
+  half       | "half"
+  with_or    | "orb"
+  with_comma | "oz,"
+  invisible  | "\u{200b}"
+}
+
+test "a list reads back as it was written" (first: List<Word>, rest: List<List<Word>>) {
+  written = ([first] + rest).map(words => words.map(word => word.text).join(" "))
+  expect split(written.join(" or ")) == written
+}
