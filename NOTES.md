@@ -33,8 +33,8 @@
   Unicode calls ignorable, such as a zero-width space or a soft hyphen.
 - Those invisible characters don't hide the word `or` either. A choice is empty if it has nothing
   else, and repeated if it matches another as a name does, so `pint or PINT` is rejected.
-- A refusal lists the jars, canners or bands that the tables do have, in the tables' order, but never
-  a time or a pressure. A jar is listed singly and once, as it's first spelled.
+- A refusal lists the jars, canners or bands that the tables do have, but never a time or a
+  pressure. A jar is listed singly and once, as it's first spelled.
 - A row is described with all of its choices, in the order written, and its canners follow its jars.
   Packs and canners are printed in lower case.
 - A control character in a file's name or a question is never printed as it is, by the command or

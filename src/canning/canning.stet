@@ -1,6 +1,7 @@
 // Looks up home canning times in the caller's own tested tables, and refuses any case that they
 // don't list. Call `load`, and then `look_up` on the Schedule that it returns.
 import ./altitude
+import ./canner
 import ./format { are_listed, entries_in }
 import ./name
 import ./refusal
@@ -9,6 +10,7 @@ import ./schedule
 import ./table_file
 
 pub type Altitude = altitude.Altitude
+pub type Canner = canner.Canner
 pub type Name = name.Name
 pub type Pack = row.Pack
 pub type Question = row.Question

@@ -81,6 +81,7 @@ fn real_answer(loaded: Schedule, question: Question) -> Text {
       :product => "no product"
       :pack => "no pack"
       :jar(_) => "no jar"
+      :canner(_, _) => "no canner"
       :altitude(_) => "no altitude"
     }
   }

@@ -92,6 +92,7 @@ pub spec fn is_written_as(row: Row, cells: [Text]) -> Bool {
   is_name(row.product, product)
     and are_packs(row.packs, pack)
     and are_jars(row.jars, jar)
+    and row.canners.size == 0
     and is_band(row.band, bottom, top)
     and (any height: i128 { row.band.holds(height) })
     and is_number(row.minutes, minutes)

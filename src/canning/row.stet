@@ -3,12 +3,19 @@ import printf
 import ./altitude { Altitude }
 import ./amount { Amount }
 import ./band { Band }
+import ./canner { Canner }
 import ./name { Name }
 
 // Whether the food goes into the jar raw or hot.
 pub type Pack = raw | hot
 
-pub data Question { product: Name, pack: Pack, jar: Name, altitude: Altitude }
+pub data Question {
+  product: Name,
+  pack: Pack,
+  jar: Name,
+  canner: Canner? = none,
+  altitude: Altitude,
+}
 
 pub type Minutes = Int where it > 0
 
@@ -25,35 +32,43 @@ pub data Pressure { amount: Amount, unit: PressureUnit } where amount > 0
 // Where a row is written. Lines count from 1, and the header is one of them.
 pub data Location { file: Text, line: Int }
 
-// A row lists every combination of its packs and jars, which are in the order that they're written.
+// A row lists every combination of its packs, jars and canners, which are in the order written.
 pub data Row {
   product: Name,
   packs: List<Pack>,
   jars: List<Name>,
+  canners: List<Canner>,  // empty if the row names no canner
   band: Band,
   minutes: Minutes,
   pressure: Pressure?,
   source: Text,  // who tested it, in the table's words
   location: Location,
-}
+} where every canner in canners { canner.has_gauge == (pressure is not none) }
 
 pub spec fn Row.lists_jar(self, jar: Name) -> Bool {
   any listed in @jars { listed.key == jar.key }
 }
 
-// The row lists the question's product, pack and jar, at its altitude.
+// Naming no canner is a case of its own, which only a row that names none lists.
+pub spec fn Row.lists_canner(self, canner: Canner?) -> Bool {
+  if canner is some(named) { @canners.has(named) } else { @canners.size == 0 }
+}
+
+// The row lists the question's product, pack, jar and canner, at its altitude.
 pub spec fn Row.answers(self, question: Question) -> Bool {
   @product.key == question.product.key
     and @packs.has(question.pack)
     and @lists_jar(question.jar)
+    and @lists_canner(question.canner)
     and @band.holds(question.altitude.micrometers())
 }
 
-// The rows have a product, a pack, a jar and a height in common.
+// The rows have a product, a pack, a jar, a canner or the lack of one, and a height in common.
 pub spec fn Row.conflicts_with(self, other: Row) -> Bool {
   @product.key == other.product.key
     and (any pack in @packs { other.packs.has(pack) })
     and (any jar in @jars { other.lists_jar(jar) })
+    and (any canner: Canner? { @lists_canner(canner) and other.lists_canner(canner) })
     and any height: i128 { @band.holds(height) and other.band.holds(height) }
 }
 
@@ -66,6 +81,18 @@ pub fn Row.has_pack_of(self, question: Question) -> Bool {
 
 pub fn Row.has_jar_of(self, question: Question) -> Bool {
   @has_pack_of(question) and @jars.any(jar => jar.key == question.jar.key)
+}
+
+pub fn Row.has_canner_of(self, question: Question) -> Bool {
+  @has_jar_of(question)
+    and if question.canner is some(named) { @canners.has(named) } else { @canners.is_empty() }
+}
+
+pub fn Row.shares_canner_with(self, other: Row) -> Bool {
+  claim result == any canner: Canner? { @lists_canner(canner) and other.lists_canner(canner) }
+
+  if @canners.is_empty() { return other.canners.is_empty() }
+  @canners.any(canner => other.canners.has(canner))
 }
 
 pub Pressure is Shown {
@@ -83,7 +110,8 @@ pub Location is Shown {
 
 // Describes the cases that the row lists, without its time.
 pub fn Row.coverage(self) -> Text {
-  "{@product}, {joined(@packs)} pack, {joined(@jars)}, {@band}"
+  canners: Text = if @canners.is_empty() { "" } else { ", {joined(@canners)}" }
+  "{@product}, {joined(@packs)} pack, {joined(@jars)}{canners}, {@band}"
 }
 
 fn joined<T: Shown>(choices: [T]) -> Text { choices.map(choice => "{choice}").join(" or ") }

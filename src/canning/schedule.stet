@@ -48,17 +48,17 @@ pub fn Schedule.look_up(self, question: Question) -> Row fails Refusal {
     }
   }
 
-  @rows.first_where(row => row.has_jar_of(question) and row.band.covers(question.altitude))
+  @rows.first_where(row => row.has_canner_of(question) and row.band.covers(question.altitude))
     else fail Refusal.explain(question, @rows)
 }
 
-// Even on a boundary, an altitude is in at most one band of a product, pack and jar.
+// Even on a boundary, an altitude is in at most one band of a product, pack, jar and canner.
 pub proof fn at_most_one_row_answers(schedule: Schedule, question: Question, i: Int, j: Int) {
   require 0 <= i < j < schedule.rows.size
   claim not (schedule.rows[i].answers(question) and schedule.rows[j].answers(question))
 }
 
-// Only rows that share a product, pack and jar need their bands compared.
+// Only rows that share a product, pack and jar need their canners and bands compared.
 data Group { product: Text, pack: Pack, jar: Text }
 
 spec fn Group.includes(self, row: Row) -> Bool {
@@ -97,10 +97,11 @@ fn find_conflict(rows: [Row]) -> (Int, Int)? {
       edit peers = positions.get_or_insert(group, [])
 
       // A row that's built by hand may repeat a choice, and so meet itself here.
-      if peers.first_where(i => i != later and rows[i].band.overlaps(row.band)) is some(earlier) {
-        return (earlier, later)
-      }
+      clash = peers.first_where(
+        i => i != later and rows[i].band.overlaps(row.band) and rows[i].shares_canner_with(row)
+      )
 
+      if clash is some(earlier) { return (earlier, later) }
       peers.push(later)
     }
   }

@@ -1,6 +1,7 @@
 import ./band { altitude_of, band_of }
+import ./canner { Canner }
 import ./name { Name }
-import ./row { Location }
+import ./row { Location, Pressure }
 
 // Makes a row whose time is ten times its line, so that a test can tell rows apart by either.
 fn row_at(line: Int, product: Str, pack: Pack, jar: Str, bottom: Str, top: Str) -> Row {
@@ -8,6 +9,7 @@ fn row_at(line: Int, product: Str, pack: Pack, jar: Str, bottom: Str, top: Str) 
     product: Name(product),
     packs: [pack],
     jars: [Name(jar)],
+    canners: [],
     band: band_of(bottom, top),
     minutes: 10 * line,
     pressure: none,
@@ -176,4 +178,68 @@ test "one shared combination is a conflict, which shows all of the rows' choices
 
 test "a row never conflicts with itself" {
   expect Schedule([row_with_choices(1, [:raw, :raw], ["pint", "Pint"])]).rows.size == 1
+}
+
+fn row_for(line: Int, canners: [Canner], bottom: Str = "0 ft", top: Str = "1000 ft") -> Row {
+  has_gauge = canners.any(canner => canner != :boiling_water)
+  pressure = if has_gauge { some(Pressure { amount: 9, unit: :psi }) } else { none }
+  Row { ..row_at(line, "moonberry", :raw, "pint", bottom, top), canners, pressure }
+}
+
+fn ask_with(canner: Canner?, rows: [Row]) -> Text {
+  answer_from(rows, Question { ..moonberry_in(:raw, "pint"), canner })
+}
+
+test "each canner gets its own row, and so does naming none" {
+  rows = [row_for(1, [:weighted_gauge, :dial_gauge]), row_for(2, []), row_for(3, [:boiling_water])]
+
+  expect ask_with(each(Canner.dial_gauge, Canner.weighted_gauge), rows) == "10 min"
+  expect ask_with(none, rows) == "20 min"
+  expect ask_with(Canner.boiling_water, rows) == "30 min"
+}
+
+test "naming no canner is refused, even if just one is listed" {
+  canner = each(Canner.all)
+  expect ask_with(none, [row_for(1, [canner])])
+    == "a canner must be named for moonberry, raw pack, pint (listed: {canner})"
+}
+
+test "a row that names no canner is never lent to one" {
+  canner = each(Canner.all)
+  expect ask_with(canner, [row_for(1, [])])
+    == "the canner \"{canner}\" isn't listed for moonberry, raw pack, pint "
+      + "(listed: rows that name no canner)"
+}
+
+test "a refusal lists each canner once, at any altitude, but only for the jar" {
+  rows = [
+    row_for(1, [:weighted_gauge, :dial_gauge]),
+    row_for(2, [:dial_gauge], "2000 ft", "3000 ft"),
+    row_for(3, [], "2000 ft", "3000 ft"),
+    Row { ..row_for(4, [:boiling_water]), jars: [Name("quart")] },
+  ]
+
+  expect ask_with(Canner.boiling_water, rows)
+    == `the canner "boiling water" isn't listed for moonberry, raw pack, pint `
+      + "(listed: dial gauge; weighted gauge; rows that name no canner)"
+}
+
+test "a refusal of the altitude lists only the bands for my canner" {
+  rows = [
+    row_for(1, [:weighted_gauge]),
+    row_for(2, [:dial_gauge], "1 ft", "2 ft"),
+    row_for(3, [], "3 ft", "4 ft"),
+  ]
+
+  start = "the altitude 0 ft isn't listed for moonberry, raw pack, pint"
+  expect ask_with(Canner.dial_gauge, rows) == "{start}, dial gauge (listed: 1 ft to 2 ft)"
+  expect ask_with(none, rows) == "{start} (listed: 3 ft to 4 ft)"
+}
+
+test "rows that share one canner conflict, and a row's canners follow its jar" {
+  first = row_for(1, [:weighted_gauge, :dial_gauge])
+  second = row_for(2, [:dial_gauge])
+  expect Schedule([first, second]) fails Conflict { first, second }
+  expect first.coverage()
+    == "moonberry, raw pack, pint, weighted gauge or dial gauge, 0 ft to 1000 ft"
 }

@@ -137,6 +137,7 @@ fn read_row(cells: [Text], location: Location) -> Row fails Problem {
     product: read_name(product, :product),
     packs: read_packs(pack),
     jars: read_jars(jar),
+    canners: [],
     band: read_band(bottom, top),
     minutes: read_minutes(minutes),
     pressure: read_pressure(pressure),

@@ -25,6 +25,7 @@ test "every cell reaches its field" {
       product: Name("moonberry"),
       packs: [:raw],
       jars: [Name("pint")],
+      canners: [],
       band: band_of("0 ft", "1000 ft"),
       minutes: 85,
       pressure: Pressure { amount: 10.5, unit: :psi },
