@@ -178,7 +178,7 @@ test "any table can stop them all, and is blamed before a conflict is" {
   bad = each(0..4)
   files[bad].text += "see page 2\n"
   location = row.Location { file: "t{bad}", line: 3 }
-  expect load(files) fails InvalidTable { location, problem: :wrong_cell_count(1) }
+  expect load(files) fails InvalidTable { location, problem: :wrong_cell_count(1, 8) }
 }
 
 test "a table with only its header hides none of those after it" {
@@ -225,13 +225,16 @@ test "no message has a control character, whatever text it was given" (noise: Te
     message_for([good], question_about(product, :hot, jar, "0")),
     message_for([good], question_about(product, :raw, mark, "0")),
     message_for([good], question_about(product, :raw, jar, "2")),
+    message_for([good], Question { ..listed, canner: Canner.dial_gauge }),
     message_for([good, good], listed),
     message_for([TableFile { name: mark, text: mark }], listed),
   ]
 
   for column in table_file.Column.all {
-    text = table_file.with_cell(column, "\"{mark}\"")
-    messages.push(message_for([TableFile { name: mark, text }], listed))
+    for cell in ["\"{mark}\"", "\"{mark} or {mark}\""] {
+      text = table_file.with_cell(column, cell)
+      messages.push(message_for([TableFile { name: mark, text }], listed))
+    }
   }
 
   for message in messages {

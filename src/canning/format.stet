@@ -4,6 +4,7 @@ import csv
 import unicode
 import ./amount
 import ./band { Band }
+import ./canner { Canner }
 import ./canning { TableFile }
 import ./choices
 import ./name { Name, single_spaced }
@@ -28,14 +29,14 @@ pub spec fn are_listed(rows: [Row], entries: [Entry]) -> Bool {
   rows.size == entries.size and every at in 0..rows.size { entries[at].lists(rows[at]) }
 }
 
-// The text is CSV that has the header, and then only clear lines and blank ones.
+// The text is CSV that has a header, and then only blank lines and clear ones of the same width.
 pub spec fn is_table(text: Str) -> Bool {
   lines = lines_in(csv.without_bom(text, true))
   is_csv(csv.without_bom(text, true))
     and lines.size > 0
     and is_header(lines[0])
     and every line in body_of(text) {
-      any row: Row { lists(line, row) }
+      line.size == lines[0].size and any row: Row { lists(line, row) }
     }
 }
 
@@ -80,23 +81,39 @@ pub proof fn cells_are_unique(line: Line, cells: [Text]) {
 }
 
 pub spec fn are_column_names(cells: [Text]) -> Bool {
-  names: [Str] = [
+  eight: [Str] = [
     "product", "pack", "jar", "altitude_from", "altitude_to", "minutes", "pressure", "source",
   ]
-  cells.size == 8 and every at in 0..8 { unicode.trim(cells[at]).lower_ascii() == names[at] }
+  nine: [Str] = [
+    "product", "pack", "jar", "canner", "altitude_from", "altitude_to", "minutes", "pressure",
+    "source",
+  ]
+  are_named(cells, eight) or are_named(cells, nine)
+}
+
+spec fn are_named(cells: [Text], names: [Str]) -> Bool {
+  cells.size == names.size
+    and every at in 0..names.size { unicode.trim(cells[at]).lower_ascii() == names[at] }
 }
 
 // Everything in the row but its location is what these cells of a line say.
 pub spec fn is_written_as(row: Row, cells: [Text]) -> Bool {
-  [product, pack, jar, bottom, top, minutes, pressure, source] = cells else return false
+  if cells.size != 8 and cells.size != 9 { return false }
+  [product, pack, jar] = cells[..3] else return false
+  [bottom, top, minutes, pressure, source] = cells[cells.size - 5..] else return false
   is_name(row.product, product)
     and are_packs(row.packs, pack)
     and are_jars(row.jars, jar)
-    and row.canners.size == 0
+    and (if cells.size == 9 { are_canners(row.canners, cells[3]) } else { row.canners.size == 0 })
     and is_band(row.band, bottom, top)
     and (any height: i128 { row.band.holds(height) })
     and is_number(row.minutes, minutes)
     and is_pressure(row.pressure, pressure)
+    and (if row.pressure is none {
+      every canner in row.canners { canner is :boiling_water }
+    } else {
+      not row.canners.has(:boiling_water)
+    })
     and is_source(row.source, source)
 }
 
@@ -132,6 +149,15 @@ pub spec fn are_jars(jars: [Name], cell: Str) -> Bool {
   }
 }
 
+pub spec fn are_canners(canners: [Canner], cell: Str) -> Bool {
+  opaque
+  any listed: List<Text> {
+    are_choices(listed, cell)
+      and canners.size == listed.size
+      and every at in 0..canners.size { is_canner(canners[at], listed[at]) }
+  }
+}
+
 pub spec fn are_choices(listed: [Text], cell: Str) -> Bool {
   opaque
   is_safe(cell) and listed == choices.split(cell) and is_clear_list(listed)
@@ -149,6 +175,17 @@ pub spec fn is_clear_list(listed: [Text]) -> Bool {
 pub spec fn is_pack(pack: Pack, cell: Str) -> Bool {
   opaque
   is_safe(cell) and unicode.trim(cell).lower_ascii() == if pack is :raw { "raw" } else { "hot" }
+}
+
+pub spec fn is_canner(canner: Canner, choice: Str) -> Bool {
+  opaque
+  words = match canner {
+    :boiling_water => "boiling water"
+    :dial_gauge => "dial gauge"
+    :weighted_gauge => "weighted gauge"
+  }
+
+  is_safe(choice) and choice.lower_ascii() == words
 }
 
 pub spec fn is_band(band: Band, bottom: Str, top: Str) -> Bool {

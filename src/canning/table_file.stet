@@ -3,18 +3,20 @@ import csv
 import unicode
 import ./amount
 import ./band { Band, Bottom, Top }
+import ./canner { Canner }
 import ./choices
 import ./format
 import ./name { Name, single_spaced }
 import ./row { Location, Minutes, Pack, Pressure, PressureUnit, Row }
 
-// A table has just these columns, in this order. Another column might hold a condition that a
-// lookup would ignore. The source is last so that a file that's cut short can't turn 85 minutes
-// into 8.
+// A table has just these columns, in this order, though it may leave out the canner. Another column
+// might hold a condition that a lookup would ignore. The source is last so that a file that's cut
+// short can't turn 85 minutes into 8.
 pub table Column | expected: Str {
   product        | "a name"
   pack           | "raw or hot"
   jar            | "a name"
+  canner         | "boiling water, dial gauge or weighted gauge"
   altitude_from  | `like "0 ft", "above 304.8 m" or "no limit"`
   altitude_to    | `like "1000 ft", "below 304.8 m" or "no limit"`
   minutes        | "a whole number above 0"
@@ -22,16 +24,19 @@ pub table Column | expected: Str {
   source         | "the name of whoever tested the row"
 }
 
+const without_canner: List<Column> = Column.all.filter(column => column != :canner)
+
 pub data InvalidTable { location: Location, problem: Problem }
 
 pub type Problem =
   | not_csv(csv.ErrorKind)
   | wrong_header
-  | wrong_cell_count(Int)
+  | wrong_cell_count(count: Int, expected: Int)
   | control_character(Column)
   | bad_cell(column: Column, text: Text)
   | unclear_list(column: Column, text: Text)
   | empty_band(Band)
+  | wrong_pressure(Canner)
 
 // `file` names the table in answers and failures.
 pub fn read_rows(file: Str, text: Str) -> List<Row> fails InvalidTable {
@@ -49,11 +54,13 @@ pub fn read_rows(file: Str, text: Str) -> List<Row> fails InvalidTable {
     fail InvalidTable { location: Location { file, line: reader.line }, problem: :wrong_header }
   }
 
+  width = reader.row.size
   var rows = List<Row>()
   while next_row(edit reader, file) {
     invariant format.is_csv(csv.without_bom(text, true)) == format.is_csv(reader.remaining())
     invariant rows.size <= body.size and body[rows.size..] == format.lines_in(reader.remaining())
     invariant every at, row in rows { format.lists(body[at], row) and row.location.file == file }
+    invariant every at in 0..rows.size { body[at].size == width }
 
     prove every row: Row {
       format.lists(body[rows.size], row) == format.is_written_as(row, reader.row)
@@ -62,7 +69,10 @@ pub fn read_rows(file: Str, text: Str) -> List<Row> fails InvalidTable {
     }
 
     location = Location { file, line: reader.line }
-    row = read_row(reader.row, location) catch problem { fail InvalidTable { location, problem } }
+    row = read_row(reader.row, width, location) catch problem {
+      fail InvalidTable { location, problem }
+    }
+
     rows.push(row)
   }
 
@@ -115,38 +125,42 @@ spec fn is_ready(reader: csv.Reader) -> Bool {
 fn is_header(cells: [Text]) -> Bool {
   claim result == format.are_column_names(cells)
 
-  cells.size == Column.all.size
-    and Column.all.all(column => unicode.trim(cells[Int(column)]).lower_ascii() == column.name)
+  names = cells.map(cell => unicode.trim(cell).lower_ascii())
+  names == names_of(Column.all) or names == names_of(without_canner)
 }
 
-fn header() -> Text { Column.all.map(column => column.name).join(",") }
+fn names_of(columns: [Column]) -> List<Text> { columns.map(column => Text(column.name)) }
 
-fn read_row(cells: [Text], location: Location) -> Row fails Problem {
+// `width` is the number of cells in the table's header.
+fn read_row(cells: [Text], width: Int, location: Location) -> Row fails Problem {
+  proved require width == 8 or width == 9
   claim if succeeds {
-    format.is_written_as(result, cells) and result.location == location
+    cells.size == width and format.is_written_as(result, cells) and result.location == location
   }
 
-  claim if fails {
+  claim if fails and cells.size == width {
     every row: Row { not format.is_written_as(row, cells) }
   }
 
-  [product, pack, jar, bottom, top, minutes, pressure, source] =
-    cells else fail :wrong_cell_count(cells.size)
+  if cells.size != width { fail :wrong_cell_count(cells.size, width) }
 
-  row = Row {
-    product: read_name(product, :product),
-    packs: read_packs(pack),
-    jars: read_jars(jar),
-    canners: [],
-    band: read_band(bottom, top),
-    minutes: read_minutes(minutes),
-    pressure: read_pressure(pressure),
-    source: read_name(source, :source).written,
-    location,
+  product = read_name(cells[0], :product)
+  packs = read_packs(cells[1])
+  jars = read_jars(cells[2])
+  has_canner = width == Column.all.size
+  canners = if has_canner { read_canners(cells[3]) } else { List<Canner>() }
+  rest = cells[if has_canner { 4 } else { 3 }..]
+  band = read_band(rest[0], rest[1])
+  minutes = read_minutes(rest[2])
+  pressure = read_pressure(rest[3])
+  source = read_name(rest[4], :source).written
+
+  if band.is_empty() { fail :empty_band(band) }
+  if canners.first_where(canner => canner.has_gauge != (pressure is not none)) is some(canner) {
+    fail :wrong_pressure(canner)
   }
 
-  if row.band.is_empty() { fail :empty_band(row.band) }
-  row
+  Row { product, packs, jars, canners, band, minutes, pressure, source, location }
 }
 
 // Each of these readers succeeds with a value exactly when its cell spells that value.
@@ -173,6 +187,14 @@ fn read_jars(cell: Str) -> List<Name> fails Problem {
   read_choices(cell, :jar).map(choice => read_name(choice, :jar))
 }
 
+fn read_canners(cell: Str) -> List<Canner> fails Problem {
+  claim every canners: List<Canner> {
+    (succeeds and result == canners) == format.are_canners(canners, cell)
+  }
+
+  read_choices(cell, :canner).map(choice => read_canner(choice))
+}
+
 fn read_choices(cell: Str, column: Column) -> List<Text> fails Problem {
   claim every listed: List<Text> {
     (succeeds and result == listed) == format.are_choices(listed, cell)
@@ -188,6 +210,14 @@ fn read_pack(cell: Str) -> Pack fails Problem {
   claim every pack: Pack { (succeeds and result == pack) == format.is_pack(pack, cell) }
 
   read_cell(cell, :pack, text => Pack.from_name(unicode.trim(text).lower_ascii()))
+}
+
+fn read_canner(cell: Str) -> Canner fails Problem {
+  claim every canner: Canner {
+    (succeeds and result == canner) == format.is_canner(canner, cell)
+  }
+
+  read_cell(cell, :canner, text => Canner.read(text.lower_ascii()))
 }
 
 fn read_band(bottom: Str, top: Str) -> Band fails Problem {
@@ -245,13 +275,18 @@ pub InvalidTable is Shown {
   fn text(self) -> Text {
     reason: Text = match @problem {
       :not_csv(kind) => "{kind.message()}"
-      :wrong_header => "the header must be {header()}"
-      :wrong_cell_count(count) => "a row must have {Column.all.size} cells, and this has {count}"
+      :wrong_header => {
+        header = names_of(without_canner).join(",")
+        "the header must be {header}, or that with canner after jar"
+      }
+      :wrong_cell_count(count, expected) => "a row must have {expected} cells, and this has {count}"
       :control_character(column) => "{column} has a line break or another control character"
       :bad_cell(column, text) => "{column} is \"{text}\", but must be {column.expected}"
       :unclear_list(column, text) =>
         "{column} is \"{text}\", but a list can't have a comma, or an empty or repeated choice"
       :empty_band(band) => "the band {band} has no altitude in it"
+      :wrong_pressure(canner) if canner.has_gauge => "a row for a {canner} must have a pressure"
+      :wrong_pressure(canner) => "a row for {canner} must have the pressure \"none\""
     }
 
     "{@location}: {reason}"

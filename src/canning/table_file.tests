@@ -4,7 +4,13 @@ import ./band { band_of }
 
 pub const header_line = "product,pack,jar,altitude_from,altitude_to,minutes,pressure,source\n"
 
+pub const canner_header_line =
+  "product,pack,jar,canner,altitude_from,altitude_to,minutes,pressure,source\n"
+
 const good_row = "moonberry,raw,pint,0 ft,1000 ft,85,10.5 psi,made up"
+const canner_row = "moonberry,raw,pint,dial gauge,0 ft,1000 ft,85,10.5 psi,made up"
+
+fn good_cell(column: Column) -> Text { canner_row.split(',').list()[Int(column)] }
 
 // Returns why the table is invalid.
 fn complaint(text: Str) -> Text {
@@ -13,9 +19,14 @@ fn complaint(text: Str) -> Text {
 }
 
 // Returns a table with a good row, and then a copy of it with one cell replaced.
-pub fn with_cell(column: Column, text: Str) -> Text {
-  var cells = good_row.split(',').list()
+pub fn with_cell(column: Column, text: Str, has_canner: Bool = false) -> Text {
+  var cells = canner_row.split(',').list()
   cells[Int(column)] = text
+  if has_canner or column is :canner {
+    return "{canner_header_line}{canner_row}\n{cells.join(",")}\n"
+  }
+
+  _ = cells.remove(Int(Column.canner))
   "{header_line}{good_row}\n{cells.join(",")}\n"
 }
 
@@ -100,7 +111,7 @@ test "a pressure keeps its digits" (hundredths: Hundredths, unit: PressureUnit) 
 test "spaces of any width around a cell or its words change nothing" {
   column = each(Column.all)
   space = each("  ", "\u{a0}", " \u{3000}")
-  cell = good_row.split(',').list()[Int(column)]
+  cell = good_cell(column)
   expect row_with(column, "\t{space}{cell.replace(" ", space)}{space}\t") == row_with(column, cell)
 }
 
@@ -118,13 +129,17 @@ test "a space inside a number is never closed up" {
 
 test "no cell may be blank" {
   column = each(Column.all)
-  expect complaint(with_cell(column, each("", " ", "\u{a0}")))
+  expect complaint(with_cell(column, each("", " ", "\u{a0}"), each(false, true)))
     == "t line 3: {column} is \"\", but must be {column.expected}"
 }
 
 table Unclear   | column: Column | text: Str {
   both_packs    | :pack          | "raw and hot"
   invisible_jar | :jar           | "\u{200b}"
+  other_canner  | :canner        | "steam"
+  short_canner  | :canner        | "dial"
+  case_name     | :canner        | "dial_gauge"
+  no_canner     | :canner        | "none"
   no_unit       | :altitude_from | "0"
   wrong_way     | :altitude_to   | "above 1000 ft"
   no_time       | :minutes       | "0"
@@ -139,7 +154,7 @@ table Unclear   | column: Column | text: Str {
 
 test "an unclear cell is named, with its line" {
   cell = each(Unclear.all)
-  expect read_rows("t", with_cell(cell.column, cell.text)) fails InvalidTable {
+  expect read_rows("t", with_cell(cell.column, cell.text, each(false, true))) fails InvalidTable {
     location: Location { file: "t", line: 3 },
     problem: :bad_cell(cell.column, cell.text),
   }
@@ -162,7 +177,12 @@ test "a jar that isn't a list may have a comma" {
 }
 
 test "a list with a comma, or an empty or repeated choice, is unclear" {
-  (column, a, b) = each((Column.pack, "raw", "hot"), (Column.jar, "pint", "1 L"))
+  (column, a, b) = each(
+    (Column.pack, "raw", "hot"),
+    (Column.jar, "pint", "1 L"),
+    (Column.canner, "dial gauge", "weighted gauge"),
+  )
+
   text = each(
     "or",
     "{a} or",
@@ -190,6 +210,8 @@ test "a jar is repeated however its name is typed" {
 test "every choice has to be clear by itself" {
   expect complaint(with_cell(:pack, each("raw or warm", "warm or hot")))
     == `t line 3: pack is "warm", but must be raw or hot`
+  expect complaint(with_cell(:canner, "dial or weighted gauge"))
+    == `t line 3: canner is "dial", but must be boiling water, dial gauge or weighted gauge`
 }
 
 test "a cell can't hide rows or redraw the screen" {
@@ -199,7 +221,7 @@ test "a cell can't hide rows or redraw the screen" {
 
 test "no column may hold a control character" {
   column = each(Column.all)
-  cell = good_row.split(',').list()[Int(column)]
+  cell = good_cell(column)
   expect complaint(with_cell(column, each("\"{cell}\n\"", "\u{1b}{cell}", "{cell}\u{85}")))
     == "t line 3: {column} has a line break or another control character"
 }
@@ -209,16 +231,24 @@ test "a band can't be upside down" {
     == "t line 3: the band 305 m to 1000 ft has no altitude in it"
 }
 
+const header_complaint: Text =
+  "t line 1: the header must be {header_line.trim()}, or that with canner after jar"
+
 test "the header must have the columns in order, and no others" {
   wrong = each(
     "",
     good_row,
     header_line.replace("source", "source,canner"),
+    header_line.replace("jar", "canner,jar"),
+    header_line.replace("jar", "canner"),
+    canner_header_line.replace("canner", "gauge"),
+    canner_header_line.replace(",source", ""),
+    canner_header_line.replace("canner", "canner,canner"),
     header_line.replace("product,pack,jar", "jar,pack,product"),
     header_line.replace("product,pack", `"product,pack"`),
   )
 
-  expect complaint(wrong) == "t line 1: the header must be {header_line.trim()}"
+  expect complaint(wrong) == header_complaint
 }
 
 test "a row must be CSV, with a cell for each column" {
@@ -242,7 +272,7 @@ test "a note isn't skipped, since it may change what the rows mean" {
   note = each("# add 5 minutes above 1000 ft", "// dial gauge only", "-")
   expect complaint("{header_line}{good_row}\n{note}\n")
     == "t line 3: a row must have 8 cells, and this has 1"
-  expect complaint("{note}\n{header_line}") == "t line 1: the header must be {header_line.trim()}"
+  expect complaint("{note}\n{header_line}") == header_complaint
 }
 
 test "a row with just one cell filled in isn't blank" {
@@ -260,8 +290,44 @@ test "text that isn't CSV is explained" {
 }
 
 test "a file that's cut short never gives another time or pressure" {
-  text = header_line + good_row
+  text = each(header_line + good_row, canner_header_line + canner_row)
   whole = read_rows("t", text)[0]
   rows = read_rows("t", text.first_bytes(each(0..text.size))) catch _ { return }
   expect rows.all(row => Row { ..row, source: whole.source } == whole)
+}
+
+test "a ninth column names the canner, and changes no other cell" {
+  plain = read_rows("t", header_line + good_row)[0]
+  header = each(canner_header_line, canner_header_line.replace("canner", " Canner "))
+  expect read_rows("t", header + canner_row) == [Row { ..plain, canners: [:dial_gauge] }]
+}
+
+test "case and extra spaces don't matter in a canner, and a list keeps its order" {
+  expect row_with(:canner, " Weighted  Gauge OR dial\u{a0}gauge").canners
+    == [:weighted_gauge, :dial_gauge]
+}
+
+test "every row has a canner cell just if the header does" {
+  expect complaint(canner_header_line + good_row)
+    == "t line 2: a row must have 9 cells, and this has 8"
+  expect complaint(header_line + canner_row) == "t line 2: a row must have 8 cells, and this has 9"
+}
+
+test "every gauge needs a pressure, and boiling water can't have one" {
+  no_pressure = `t line 2: a row for boiling water must have the pressure "none"`
+  (canners, pressure, expected) = each(
+    ("boiling water", "None", "it loaded"),
+    ("dial gauge or weighted gauge", "9 psi", "it loaded"),
+    ("boiling water", "9 psi", no_pressure),
+    ("dial gauge or boiling water", "9 psi", no_pressure),
+    ("dial gauge", "none", "t line 2: a row for a dial gauge must have a pressure"),
+    (
+      "boiling water or weighted gauge",
+      "none",
+      "t line 2: a row for a weighted gauge must have a pressure",
+    ),
+  )
+
+  line = "moonberry,raw,pint,{canners},0 ft,1 ft,85,{pressure},made up"
+  expect complaint(canner_header_line + line) == expected
 }
