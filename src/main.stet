@@ -3,7 +3,7 @@ import cli
 import io
 import printf
 import system
-import ./canning/canning { Altitude, Name, Pack, Question, Row, Schedule, TableFile }
+import ./canning/canning { Altitude, Canner, Name, Pack, Question, Row, Schedule, TableFile }
 
 // Looks up home canning times in your own tested tables, and refuses any case that they don't list.
 type Command =
@@ -16,6 +16,7 @@ data Lookup {
   product: Text,       // the food, as the table names it
   pack: Pack,          // how it goes into the jar
   jar: Text,           // the jar size, as the table names it
+  canner: Canner?,     // "boiling water", "dial gauge" or "weighted gauge", if the table names one
   altitude: Altitude,  // with its unit, as in 1200ft or 365.5m
 }
 
@@ -25,6 +26,7 @@ Lookup is cli.Cli {
   product as "--product NAME",
   pack as "--pack",
   jar as "--jar SIZE",
+  canner as "--canner KIND",
   altitude as "--altitude HEIGHT"
 }
 
@@ -49,9 +51,10 @@ fn load(files: [cli.File]) -> Schedule {
   canning.load(files.map(file => TableFile { name: file.text(), text: io.read_text(file.path()) }))
 }
 
-// Returns the lines of an answer.
-fn describe(row: Row) -> List<Text> {
-  claim result.size == 4
+// Returns the lines of an answer. `canner` is the one in the question, since a row may list
+// several.
+fn describe(row: Row, canner: Canner?) -> List<Text> {
+  claim result.size == if canner is none { 4 } else { 5 }
   claim result[0]
     == "Time:     "
       + decimal_with_commas(row.minutes)
@@ -63,7 +66,10 @@ fn describe(row: Row) -> List<Text> {
   }
 
   claim if row.pressure is none { result[1] == "Pressure: none listed" }
-  claim result[3] == printf.replace_control_chars("Source:   {row.source}")
+  claim result[result.size - 1] == printf.replace_control_chars("Source:   {row.source}")
+  claim if canner is some(named) {
+    result[2] == printf.replace_control_chars("Canner:   {named.words}")
+  }
 
   // Nothing can add a line to an answer, or redraw one on a terminal.
   claim every line in result {
@@ -72,13 +78,14 @@ fn describe(row: Row) -> List<Text> {
 
   pressure = row.pressure.map(listed => "{listed}") else "none listed"
 
-  lines: List<Text> = [
+  var lines: List<Text> = [
     "Time:     {row.minutes.with_noun("minute", "minutes")}",
     "Pressure: {pressure}",
     "Row:      {row.location} ({row.coverage()})",
     "Source:   {row.source}",
   ]
 
+  if canner is some(named) { lines.insert(2, "Canner:   {named.words}") }
   lines.map(line => printf.replace_control_chars(line))
 }
 
@@ -94,21 +101,22 @@ fn run(command: Command) -> Text {
       product: Name(asked.product),
       pack: asked.pack,
       jar: Name(asked.jar),
+      canner: asked.canner,
       altitude: asked.altitude,
     }
 
     any load(files) returned loaded {
       identical(files, tables)
         and loaded.look_up(question) returns row
-        and result == describe(row).join("\n")
+        and result == describe(row, asked.canner).join("\n")
     }
   }
 
   match command {
     :check(tables) => "{load(tables).rows.size.with_noun("row", "rows")}, with no conflicts"
-    :lookup(tables, Lookup { product, pack, jar, altitude }) => {
-      question = Question { product: Name(product), pack, jar: Name(jar), altitude }
-      describe(load(tables).look_up(question)).join("\n")
+    :lookup(tables, Lookup { product, pack, jar, canner, altitude }) => {
+      question = Question { product: Name(product), pack, jar: Name(jar), canner, altitude }
+      describe(load(tables).look_up(question), canner).join("\n")
     }
   }
 }

@@ -1,6 +1,6 @@
 // These tests run the real main on a simulated machine.
 import server/scenarios { CommandResult, run_command, write_file }
-import ./canning/table_file { header_line }
+import ./canning/table_file { canner_header_line, header_line }
 
 const sample: Str = embed "../samples/made-up.csv"
 
@@ -102,6 +102,15 @@ test "a question that's incomplete or unclear gets no answer" with scenarios {
     "--pack raw --altitude 500",
     "--pack warm --altitude 0ft",
     "--pack raw --altitude 0ft --altitude 2000ft",
+    "--pack 'raw or hot' --altitude 0ft",
+    "--pack raw --altitude 0ft --canner ''",
+    "--pack raw --altitude 0ft --canner none",
+    "--pack raw --altitude 0ft --canner dial",
+    "--pack raw --altitude 0ft --canner dial_gauge",
+    "--pack raw --altitude 0ft --canner dial-gauge",
+    "--pack raw --altitude 0ft --canner 'Dial Gauge'",
+    "--pack raw --altitude 0ft --canner 'dial gauge or weighted gauge'",
+    "--pack raw --altitude 0ft --canner 'dial gauge' --canner 'dial gauge'",
   )
 
   with_tool(() => {
@@ -194,5 +203,117 @@ test "a file that isn't UTF-8 stops them all" with scenarios {
     write_file("latin.csv", concat([header_line, "pur", [0xe9], "e,raw,pint,0 m,1 m,5,none,x\n"]))
     answer = look_up_sample("latin.csv {pint_at_sea_level}")
     expect answer.exit_code == 2 and answer.stdout == ""
+  })
+}
+
+// Gives the scene t.csv, which names canners, and old.csv, which doesn't.
+fn with_published_tables(scene: fn()) {
+  rows: List<Text> = [
+    "starroot,raw or hot,pint or quart,dial gauge,0 ft,2000 ft,41,9 psi,MADE UP",
+    "starroot,raw or hot,pint or quart,dial gauge,above 2000 ft,4000 ft,41,12.5 psi,MADE UP",
+    "starroot,raw or hot,pint or quart,weighted gauge,0 ft,1000 ft,41,8 lb,MADE UP",
+    "starroot,raw or hot,pint or quart,weighted gauge,above 1000 ft,no limit,41,14 lb,MADE UP",
+    "moonberry jam,hot,half pint,boiling water,0 ft,1000 ft,7,none,MADE UP",
+  ]
+
+  old_row = "starroot,Hot OR raw,quart or Pint,0 ft,3000 ft,53,12.5 psi,MADE UP or invented"
+  with_tool(() => {
+    write_file("t.csv", "{canner_header_line}{rows.join("\n")}\n")
+    write_file("old.csv", "{header_line}{old_row}\n")
+    scene()
+  })
+}
+
+test "an answer gives the canner after the pressure" with scenarios {
+  with_published_tables(() => {
+    options = "--product starroot --pack hot --jar quart --canner 'weighted gauge' --altitude 305m"
+    expect run_command("lookup t.csv {options}") == CommandResult {
+      stdout: "Time:     41 minutes\n"
+        + "Pressure: 14 lb\n"
+        + "Canner:   weighted gauge\n"
+        + "Row:      t.csv line 5 (starroot, raw or hot pack, pint or quart, weighted gauge, "
+        + "above 1000 ft to no limit)\n"
+        + "Source:   MADE UP\n",
+    }
+  })
+}
+
+test "that's the canner that I named, of those that the row lists" with scenarios {
+  row = "cloud beans,raw,500 mL or 1 L,Weighted  Gauge or dial gauge,0 m,300 m,29,66 kPa,MADE UP"
+  options = "--product 'cloud beans' --pack raw --jar '1 L' --canner 'dial gauge' --altitude 300m"
+  with_tool(() => {
+    write_file("t.csv", "{canner_header_line}{row}\n")
+    expect run_command("lookup t.csv {options}") == CommandResult {
+      stdout: "Time:     29 minutes\n"
+        + "Pressure: 66 kPa\n"
+        + "Canner:   dial gauge\n"
+        + "Row:      t.csv line 2 (cloud beans, raw pack, 500 mL or 1 L, "
+        + "weighted gauge or dial gauge, 0 m to 300 m)\n"
+        + "Source:   MADE UP\n",
+    }
+  })
+}
+
+test "beside a table with canners, one without answers only if I name none" with scenarios {
+  lookup = "lookup t.csv old.csv --product starroot --pack raw --jar pint --altitude 500ft"
+  with_published_tables(() => {
+    expect run_command(lookup) == CommandResult {
+      stdout: "Time:     53 minutes\n"
+        + "Pressure: 12.5 psi\n"
+        + "Row:      old.csv line 2 (starroot, hot or raw pack, quart or Pint, 0 ft to 3000 ft)\n"
+        + "Source:   MADE UP or invented\n",
+    }
+
+    expect run_command("{lookup} --canner 'boiling water'") == failure(
+      1,
+      `refused: the canner "boiling water" isn't listed for starroot, raw pack, pint `
+        + "(listed: dial gauge; weighted gauge; rows that name no canner)",
+    )
+  })
+}
+
+test "the only canner that's listed still has to be named" with scenarios {
+  lookup = "lookup t.csv --product 'moonberry jam' --pack hot --jar 'half pint' --altitude 0ft"
+  with_published_tables(() => {
+    expect run_command(lookup) == failure(
+      1,
+      "refused: a canner must be named for moonberry jam, hot pack, half pint "
+        + "(listed: boiling water)",
+    )
+
+    expect run_command("{lookup} --canner 'boiling water'").stdout
+      .starts_with("Time:     7 minutes\nPressure: none listed\nCanner:   boiling water\n")
+  })
+}
+
+test "check counts a row with choices once" with scenarios {
+  with_published_tables(() => {
+    expect run_command("check t.csv old.csv")
+      == CommandResult { stdout: "6 rows, with no conflicts\n" }
+  })
+}
+
+test "check finds a conflict in one combination, at one altitude" with scenarios {
+  rows = "starroot,raw or hot,half pint or pint,dial gauge,0 ft,1000 ft,41,9 psi,MADE UP\n"
+    + "starroot,hot,quart or PINT,weighted gauge or dial gauge,304.8 m,900 m,53,12.5 psi,MADE UP\n"
+  with_tool(() => {
+    write_file("t.csv", canner_header_line + rows)
+    expect run_command("check t.csv") == failure(
+      3,
+      "table rejected: two rows could answer the same question: "
+        + "t.csv line 2 (starroot, raw or hot pack, half pint or pint, dial gauge, "
+        + "0 ft to 1000 ft) and "
+        + "t.csv line 3 (starroot, hot pack, quart or PINT, weighted gauge or dial gauge, "
+        + "304.8 m to 900 m)",
+    )
+  })
+}
+
+test "check names the line of a gauge that has no pressure" with scenarios {
+  row = "moonberry jam,hot,pint,boiling water or dial gauge,0 ft,1000 ft,7,none,MADE UP"
+  with_tool(() => {
+    write_file("t.csv", "{canner_header_line}{row}\n")
+    expect run_command("check t.csv")
+      == failure(3, "table rejected: t.csv line 2: a row for a dial gauge must have a pressure")
   })
 }
