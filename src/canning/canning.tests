@@ -1,10 +1,19 @@
 // Compares the whole library, from CSV text to an answer, with a model that shares none of its
 // code.
-import ./table_file { header_line }
+import ./table_file { canner_header_line, header_line }
 
 // There are few of each, so that rows and questions often meet.
 type Product = moonberry | starroot
 type Jar = pint | quart
+
+table Kind | cell: Str {
+  water    | "boiling water"
+  dial     | "dial gauge"
+  weighted | "weighted gauge"
+}
+
+// What a canner cell may hold. A line that has none goes in the eight-column table.
+type Kinds = unnamed | water | gauges(is_dial_first: Bool, has_both: Bool)
 
 // Heights are counted in steps of 500 ft, which is 152.4 m. Bands end only on even steps, so two
 // bands that overlap have a step in common.
@@ -13,7 +22,44 @@ type Thousands = Int where 0 <= it <= 3
 const all_steps: List<Step> = [-1, 0, 1, 2, 3, 4, 5, 6, 7]
 
 data End { thousands: Thousands, is_included: Bool, in_meters: Bool }
-data Line { product: Product, pack: Pack, jar: Jar, bottom: End?, top: End? }
+
+data Line {
+  product: Product,
+  pack: Pack,
+  has_other_pack: Bool,
+  jar: Jar,
+  has_other_jar: Bool,
+  kinds: Kinds,
+  bottom: End?,
+  top: End?,
+}
+
+// A question, apart from its altitude.
+data Case { product: Product, pack: Pack, jar: Jar, kind: Kind? }
+
+fn Line.packs(self) -> List<Pack> {
+  [@pack] + Pack.all.filter(pack => @has_other_pack and pack != @pack)
+}
+
+fn Line.jars(self) -> List<Jar> {
+  [@jar] + Jar.all.filter(jar => @has_other_jar and jar != @jar)
+}
+
+table kinds_in(kinds: Kinds) -> List<Kind?> {
+  :unnamed              => [none]
+  :water                => [Kind.water]
+  :gauges(true, false)  => [Kind.dial]
+  :gauges(false, false) => [Kind.weighted]
+  :gauges(true, true)   => [Kind.dial, Kind.weighted]
+  :gauges(false, true)  => [Kind.weighted, Kind.dial]
+}
+
+fn cases_of(product: Product, packs: [Pack], jars: [Jar], kinds: [Kind?]) -> List<Case> {
+  packs.flat_map(pack => jars.flat_map(jar => kinds.map(kind => Case { product, pack, jar, kind })))
+}
+
+// The line's combinations, as if they were written one to a row.
+fn Line.cases(self) -> List<Case> { cases_of(@product, @packs(), @jars(), kinds_in(@kinds)) }
 
 fn height_text(step: Int, in_meters: Bool) -> Text {
   if in_meters { "{(F64(step) * 152.4).to_fixed(1)} m" } else { "{step * 500} ft" }
@@ -25,16 +71,27 @@ fn end_text(end: End?, word_if_excluded: Str) -> Text {
   if found.is_included { height } else { "{word_if_excluded} {height}" }
 }
 
-// A row's time, pressure and source all hold the number of its line.
-fn table_of(lines: [Line]) -> TableFile {
-  var text = copy header_line
+// Line n's time, pressure and source all hold n. It's line n of one table, and blank in the other.
+fn tables_of(lines: [Line]) -> List<TableFile> {
+  var eight = copy header_line, nine = copy canner_header_line
   for index, line in lines {
-    band = "{end_text(line.bottom, "above")},{end_text(line.top, "below")}"
     n = index + 2
-    text += "{line.product},{line.pack},{line.jar},{band},{n},{n} psi,made up {n}\n"
+    packs = line.packs().map(pack => pack.name).join(" or ")
+    jars = line.jars().map(jar => jar.name).join(" or ")
+    start = "{line.product},{packs},{jars}"
+    band = "{end_text(line.bottom, "above")},{end_text(line.top, "below")}"
+    end = "{band},{n},{line.pressure(n)},made up {n}"
+    kinds = kinds_in(line.kinds).filter_map(kind => kind?.cell).join(" or ")
+    if line.kinds is :unnamed { eight += "{start},{end}" } else { nine += "{start},{kinds},{end}" }
+    eight += "\n"
+    nine += "\n"
   }
 
-  TableFile { name: "t", text }
+  [TableFile { name: "t", text: eight }, TableFile { name: "t", text: nine }]
+}
+
+fn Line.pressure(self, n: Int) -> Text {
+  if @kinds is :water { "none" } else { "{n} psi" }
 }
 
 fn Line.has_step(self, step: Int) -> Bool {
@@ -53,26 +110,42 @@ fn Line.has_step(self, step: Int) -> Bool {
   true
 }
 
-fn Line.clashes_with(self, other: Line) -> Bool {
-  (@product, @pack, @jar) == (other.product, other.pack, other.jar)
-    and all_steps.any(step => @has_step(step) and other.has_step(step))
+// Returns the first line that would conflict with this one, if its combinations came one at a time.
+fn Line.first_clash(self, earlier: [Line]) -> Int? {
+  for case in @cases() {
+    clash = earlier.find_where(
+      other => other.cases().has(case)
+        and all_steps.any(step => @has_step(step) and other.has_step(step))
+    )
+
+    if clash is not none { return clash }
+  }
+
+  none
 }
 
-fn model_answer(lines: [Line], product: Product, pack: Pack, jar: Jar, step: Int) -> Text {
+fn model_answer(lines: [Line], asked: Case, step: Int) -> Text {
   for index, line in lines {
-    if (line.product, line.pack, line.jar) == (product, pack, jar) and line.has_step(step) {
+    if line.has_step(step) and line.cases().has(asked) {
       n = index + 2
-      return "{n} min, {n} psi, made up {n}, t line {n}"
+      return "{n} min, {line.pressure(n)}, made up {n}, t line {n}"
     }
   }
 
-  if lines.all(line => line.product != product) { return "no product" }
-  if lines.all(line => (line.product, line.pack) != (product, pack)) { return "no pack" }
-  if lines.all(line => (line.product, line.pack, line.jar) != (product, pack, jar)) {
-    return "no jar"
+  var cases = lines.flat_map(line => line.cases())
+  cases.retain(case => case.product == asked.product)
+  if cases.is_empty() { return "no product" }
+  cases.retain(case => case.pack == asked.pack)
+  if cases.is_empty() { return "no pack" }
+  jars = Jar.all.filter(jar => cases.any(case => case.jar == jar))
+  cases.retain(case => case.jar == asked.jar)
+  if cases.is_empty() { return "no jar, only {jars.map(jar => jar.name)}" }
+  if cases.has(asked) {
+    return "no altitude, in {cases.count(case => case == asked)} bands"
   }
 
-  "no altitude"
+  kinds = Kind.all.filter(kind => cases.any(case => case.kind == kind)).map(kind => kind.cell)
+  "no canner, only {kinds}, {cases.any(case => case.kind is none)}"
 }
 
 fn real_answer(loaded: Schedule, question: Question) -> Text {
@@ -80,34 +153,35 @@ fn real_answer(loaded: Schedule, question: Question) -> Text {
     return match refused.mismatch {
       :product => "no product"
       :pack => "no pack"
-      :jar(_) => "no jar"
-      :canner(_, _) => "no canner"
-      :altitude(_) => "no altitude"
+      :jar(listed) => "no jar, only {listed.map(jar => jar.written)}"
+      :canner(listed, some_name_none) =>
+        "no canner, only {listed.map(kind => "{kind}")}, {some_name_none}"
+      :altitude(listed) => "no altitude, in {listed.size} bands"
     }
   }
 
-  pressure = found.pressure else panic("every row has a pressure")
+  pressure = found.pressure.map(listed => "{listed}") else "none"
   "{found.minutes} min, {pressure}, {found.source}, {found.location}"
 }
 
 fn expect_answers_of(lines: [Line]) {
-  loaded = load([table_of(lines)])
-  for step in all_steps {
-    for in_meters in [false, true] {
-      height = Altitude.read(height_text(step, in_meters)) else panic("not an altitude")
-      for product in Product.all {
-        for pack in Pack.all {
-          for jar in Jar.all {
-            question = Question {
-              product: Name(product.name),
-              pack,
-              jar: Name(jar.name),
-              altitude: height,
-            }
+  loaded = load(tables_of(lines))
+  expect loaded.rows.size == lines.size
 
-            expect real_answer(loaded, question) == model_answer(lines, product, pack, jar, step)
-          }
+  kinds: List<Kind?> = [none, Kind.water, Kind.dial, Kind.weighted]
+  for case in Product.all.flat_map(product => cases_of(product, Pack.all, Jar.all, kinds)) {
+    for step in all_steps {
+      expected = model_answer(lines, case, step)
+      for in_meters in [false, true] {
+        question = Question {
+          product: Name(case.product.name),
+          pack: case.pack,
+          jar: Name(case.jar.name),
+          canner: case.kind.map(kind => Canner.read(kind.cell) else panic("not a canner")),
+          altitude: Altitude.read(height_text(step, in_meters)) else panic("not an altitude"),
         }
+
+        expect real_answer(loaded, question) == expected
       }
     }
   }
@@ -117,11 +191,11 @@ test "loading and lookups match the model" (proposed: List<Line>) {
   // Each line is tried at the end of those that have loaded so far.
   var kept = List<Line>()
   for line in proposed {
-    file = table_of(kept + [line])
+    files = tables_of(kept + [line])
     if not all_steps.any(step => line.has_step(step)) {
-      expect load([file]) fails InvalidTable { problem: :empty_band(_), .. }
-    } else if kept.find_where(earlier => earlier.clashes_with(line)) is some(index) {
-      expect conflict_in([file]) == "t line {index + 2} and t line {kept.size + 2}"
+      expect load(files) fails InvalidTable { problem: :empty_band(_), .. }
+    } else if line.first_clash(kept) is some(index) {
+      expect conflict_in(files) == "t line {index + 2} and t line {kept.size + 2}"
     } else {
       kept.push(line)
     }

@@ -88,13 +88,6 @@ pub fn Row.has_canner_of(self, question: Question) -> Bool {
     and if question.canner is some(named) { @canners.has(named) } else { @canners.is_empty() }
 }
 
-pub fn Row.shares_canner_with(self, other: Row) -> Bool {
-  claim result == any canner: Canner? { @lists_canner(canner) and other.lists_canner(canner) }
-
-  if @canners.is_empty() { return other.canners.is_empty() }
-  @canners.any(canner => other.canners.has(canner))
-}
-
 pub Pressure is Shown {
   fn text(self) -> Text { amount.with_unit(@amount, @unit.symbol) }
 }

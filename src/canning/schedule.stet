@@ -1,4 +1,5 @@
 // A set of rows in which no two can answer the same question.
+import ./canner { Canner }
 import ./refusal { Refusal }
 import ./row { Pack, Question, Row }
 
@@ -58,21 +59,33 @@ pub proof fn at_most_one_row_answers(schedule: Schedule, question: Question, i: 
   claim not (schedule.rows[i].answers(question) and schedule.rows[j].answers(question))
 }
 
-// Only rows that share a product, pack and jar need their canners and bands compared.
-data Group { product: Text, pack: Pack, jar: Text }
+// One combination of a row's choices. Only rows that share one need their bands compared.
+data Group { product: Text, pack: Pack, jar: Text, canner: Canner? }
 
 spec fn Group.includes(self, row: Row) -> Bool {
-  @product == row.product.key and row.packs.has(@pack) and any jar in row.jars { jar.key == @jar }
+  @product == row.product.key
+    and row.packs.has(@pack)
+    and (any jar in row.jars { jar.key == @jar })
+    and row.lists_canner(@canner)
 }
 
 fn groups_of(row: Row) -> List<Group> {
   claim every group: Group { result.has(group) == group.includes(row) }
 
-  row.packs.flat_map(pack => row.jars.map(jar => Group {
-    product: row.product.key,
-    pack,
-    jar: jar.key,
-  }))
+  var groups = List<Group>()
+  for pack in row.packs {
+    for jar in row.jars {
+      if row.canners.is_empty() {
+        groups.push(Group { product: row.product.key, pack, jar: jar.key, canner: none })
+      }
+
+      for canner in row.canners {
+        groups.push(Group { product: row.product.key, pack, jar: jar.key, canner })
+      }
+    }
+  }
+
+  groups
 }
 
 // Returns the positions of two rows that conflict.
@@ -97,11 +110,10 @@ fn find_conflict(rows: [Row]) -> (Int, Int)? {
       edit peers = positions.get_or_insert(group, [])
 
       // A row that's built by hand may repeat a choice, and so meet itself here.
-      clash = peers.first_where(
-        i => i != later and rows[i].band.overlaps(row.band) and rows[i].shares_canner_with(row)
-      )
+      if peers.first_where(i => i != later and rows[i].band.overlaps(row.band)) is some(earlier) {
+        return (earlier, later)
+      }
 
-      if clash is some(earlier) { return (earlier, later) }
       peers.push(later)
     }
   }

@@ -1,5 +1,4 @@
 import ./band { altitude_of, band_of }
-import ./canner { Canner }
 import ./name { Name }
 import ./row { Location, Pressure }
 
@@ -242,4 +241,10 @@ test "rows that share one canner conflict, and a row's canners follow its jar" {
   expect Schedule([first, second]) fails Conflict { first, second }
   expect first.coverage()
     == "moonberry, raw pack, pint, weighted gauge or dial gauge, 0 ft to 1000 ft"
+}
+
+test "a conflict names the row that its first combination to clash would meet" {
+  first = row_for(2, [:weighted_gauge])
+  second = row_for(3, [:weighted_gauge, :dial_gauge])
+  expect Schedule([row_for(1, [:dial_gauge]), first, second]) fails Conflict { first, second }
 }
