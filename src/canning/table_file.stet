@@ -264,7 +264,7 @@ fn read_cell<T: Owned>(cell: Str, column: Column, parse: fn(Str) -> T?) -> T fai
 fn check_safe(cell: Str, column: Column) fails Problem {
   claim succeeds == format.is_safe(cell)
 
-  if cell.trim_chars(padding).char_list().any(c => c.is_unsafe_to_print()) {
+  if cell.trim_chars(padding).chars.any(c => c.is_unsafe_to_print()) {
     fail :control_character(column)
   }
 }
