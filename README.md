@@ -1,9 +1,10 @@
 # Canning schedule selector
 
 A library, with a small command, that looks up home canning times in your own tested tables. You
-give the product, the pack, the jar size and the altitude, and get back the time, any pressure, and
-the row and source that they came from. A case that your tables don't list is refused. Nothing is
-estimated between rows, extended beyond them or borrowed from a similar jar.
+give the product, the pack, the jar size, the altitude and, if your tables name one, the canner. You
+get back the time, any pressure, and the row and source that they came from. A case that your tables
+don't list is refused. Nothing is estimated between rows, extended beyond them or borrowed from a
+similar jar or another canner.
 
 **No real canning data comes with it. samples/made-up.csv is made up: never use it for food.** An
 answer is only as good as the table that you typed in.
@@ -14,35 +15,43 @@ Build it with `stet build`, which writes tmp/main. Both subcommands take one tab
 ```console
 $ tmp/main check samples/made-up.csv
 9 rows, with no conflicts
-$ tmp/main lookup samples/made-up.csv --product starroot --pack raw --jar pint --altitude 500m
+$ tmp/main lookup samples/made-up.csv --product starroot --pack raw --jar pint --canner "dial gauge" --altitude 500m
 Time:     41 minutes
 Pressure: 12.5 psi
-Row:      samples/made-up.csv line 6 (starroot, raw pack, pint, 1001 ft to 3000 ft)
+Canner:   dial gauge
+Row:      samples/made-up.csv line 6 (starroot, raw or hot pack, pint, dial gauge, 1001 ft to 3000 ft)
 Source:   MADE UP sample data. Never use it for food.
-$ tmp/main lookup samples/made-up.csv --product starroot --pack hot --jar quart --altitude 0ft
-canning: refused: the jar "quart" isn't listed for starroot, hot pack (listed: pint)
+$ tmp/main lookup samples/made-up.csv --product starroot --pack raw --jar pint --altitude 500m
+canning: refused: a canner must be named for starroot, raw pack, pint (listed: dial gauge; weighted gauge)
 ```
+
+`--canner` is exactly `boiling water`, `dial gauge` or `weighted gauge`, and only a row that lists
+that canner answers. Without it, only a row that names no canner does, even if your tables list just
+one canner.
 
 It exits with 0 for an answer, 1 for a refusal, 2 for a wrong command line or a file that can't be
 read as UTF-8 text, 3 for a rejected table, and 101 if the answer can't be written.
 
 ## Tables
-A table is a CSV file with just these columns, in this order. No cell may be blank.
+A table is a CSV file with just these columns, in this order. No cell may be blank. A table may leave
+out the whole `canner` column, and then its rows name no canner. Both kinds can be loaded together.
 
 ```csv
-product,pack,jar,altitude_from,altitude_to,minutes,pressure,source
-starroot,raw,pint,0 ft,1000 ft,41,9 psi,MADE UP
-starroot,raw,pint,above 1000 ft,3000 ft,41,12.5 psi,MADE UP
+product,pack,jar,canner,altitude_from,altitude_to,minutes,pressure,source
+starroot,raw or hot,pint or quart,dial gauge,0 ft,1000 ft,41,9 psi,MADE UP
+starroot,raw or hot,pint or quart,dial gauge,above 1000 ft,3000 ft,41,12.5 psi,MADE UP
+starroot,raw or hot,pint or quart,weighted gauge,0 ft,3000 ft,41,14 lb,MADE UP
 ```
 
 | Column | What it holds |
 |-|-|
 | product, jar | A name. Case and extra spaces don't matter, but `pint` isn't `pints`, and `1 L` isn't `1000 mL`. |
-| pack | `raw` or `hot`. For "raw or hot", or "pints or quarts", write a row for each. |
+| pack | `raw` or `hot`. |
+| canner | `boiling water`, `dial gauge` or `weighted gauge`. Case and extra spaces don't matter. |
 | altitude_from | `1000 ft`, which includes 1000 ft, `above 1000 ft`, which doesn't, or `no limit`. |
 | altitude_to | `3000 ft`, which includes 3000 ft, `below 3000 ft`, which doesn't, or `no limit`. |
 | minutes | A whole number above 0. |
-| pressure | `none`, or a number with `psi`, `lb`, `kPa` or `bar`. It's never converted. |
+| pressure | `none`, or a number with `psi`, `lb`, `kPa` or `bar`. It's never converted. A gauge must have one, and boiling water must have `none`. |
 | source | Who tested the row, and where they published it. |
 
 - Altitudes are in `ft` or `m`, which may be mixed. They're compared exactly, so 1000 ft is 304.8 m.
@@ -54,8 +63,18 @@ starroot,raw,pint,above 1000 ft,3000 ft,41,12.5 psi,MADE UP
   and so do the Turkish `İ` and `i`, or `I` and `ı`. Rows with different names never conflict.
 - Gaps are allowed, and an altitude in one is refused. If a band ends at `1000 ft` and the next
   starts at `1001 ft`, then 305 m (1000.66 ft) gets no answer.
-- A question doesn't name the canner. Keep tables for different canners or gauges apart, or put the
-  kind in the product's name.
+- A row that names no canner never conflicts with one that does.
+
+### Several choices in a cell
+A pack, jar or canner cell may list choices parted by the word `or`, in any case, as in `raw or hot`
+or `half pint or pint or quart`. The row lists every combination of them, and two rows conflict if
+they share even one at some altitude. It's still counted and shown as one row.
+
+- **Each choice stands alone. `12 or 16 oz` lists the jars `12` and `16 oz`, and not `12 oz`.**
+  Write `12 oz or 16 oz`, and `dial gauge or weighted gauge`.
+- A list rejects the table if a choice is empty or repeated, or if it holds a comma, as
+  `4 oz, pint or quart` does. The pressure rule applies to every canner in a list.
+- A product or a source is never split. Nor is a question, so the jar `pint or quart` is refused.
 
 ## The library
 The library is the folder src/canning, which you can copy into your own project. It takes the
@@ -63,21 +82,25 @@ tables as text, and does no input or output.
 
 ```stet
 import io
-import ./canning/canning { Altitude, Name, Question, TableFile }
+import ./canning/canning { Altitude, Canner, Name, Question, TableFile }
 
 fn main() {
   schedule = canning.load([TableFile { name: "sample", text: io.read_text("samples/made-up.csv") }])
   altitude = Altitude { amount: 500, unit: :meters }
-  question = Question { product: Name("starroot"), pack: :raw, jar: Name("pint"), altitude }
+  canner = Canner.dial_gauge
+  question = Question { product: Name("starroot"), pack: :raw, jar: Name("pint"), canner, altitude }
   row = schedule.look_up(question)
   Console.print("{row.minutes} minutes, from {row.location}: {row.source}")
   if row.pressure is some(pressure) { Console.print("at {pressure}") }
 }
 ```
 
+A `Question` that leaves out `canner` names none. A `Row` has its choices in `packs`, `jars` and
+`canners`, and `canners` is empty if it names none.
+
 `load` fails with an `InvalidTable`, which has a location and a problem, or a `Conflict`, which has
-both rows. `look_up` fails with a `Refusal`, whose `mismatch` is `:product`, `:pack`, `:jar` or
-`:altitude`. Each prints as a message for a person.
+both rows. `look_up` fails with a `Refusal`, whose `mismatch` is `:product`, `:pack`, `:jar`,
+`:canner` or `:altitude`. Each prints as a message for a person.
 
 ## What's proved, and what's tested
 These are proved for every input, from the text of your tables to the answer. The table format that

@@ -3,9 +3,15 @@ import server/scenarios { CommandResult, run_command, write_file }
 import ./canning/table_file { canner_header_line, header_line }
 
 const sample: Str = embed "../samples/made-up.csv"
+const plain: Str = embed "../test/plain.csv"  // made-up rows with no canner and no choices
 
 fn with_tool(scene: fn()) {
-  scenarios.run(main, autostart: false, files: [("sample.csv", sample)], scene)
+  scenarios.run(
+    main,
+    autostart: false,
+    files: [("sample.csv", sample), ("plain.csv", plain)],
+    scene,
+  )
 }
 
 fn failure(exit_code: u8, message: Str) -> CommandResult {
@@ -17,20 +23,41 @@ test "every sample row says that it's made up" {
   expect rows.size > 0 and rows.all(row => row.source.starts_with("MADE UP"))
 }
 
+test "the sample shows canners and choices, as README.md does" with scenarios {
+  with_tool(() => {
+    expect run_command("check sample.csv").stdout == "9 rows, with no conflicts\n"
+
+    lookup = "lookup sample.csv --product starroot --pack raw --jar pint --altitude 500m"
+    expect run_command("{lookup} --canner 'dial gauge'") == CommandResult {
+      stdout: "Time:     41 minutes\n"
+        + "Pressure: 12.5 psi\n"
+        + "Canner:   dial gauge\n"
+        + "Row:      sample.csv line 6 (starroot, raw or hot pack, pint, dial gauge, "
+        + "1001 ft to 3000 ft)\n"
+        + "Source:   MADE UP sample data. Never use it for food.\n",
+    }
+
+    expect run_command(lookup) == failure(
+      1,
+      "refused: a canner must be named for starroot, raw pack, pint "
+        + "(listed: dial gauge; weighted gauge)",
+    )
+  })
+}
+
 test "check counts the rows" with scenarios {
   with_tool(() => {
-    expect run_command("check sample.csv")
-      == CommandResult { stdout: "9 rows, with no conflicts\n" }
+    expect run_command("check plain.csv") == CommandResult { stdout: "9 rows, with no conflicts\n" }
   })
 }
 
 test "check names both rows of a conflict" with scenarios {
   with_tool(() => {
     write_file("more.csv", "{header_line}starroot,hot,pint,914.4 m,2000 m,50,15 psi,made up\n")
-    expect run_command("check sample.csv more.csv") == failure(
+    expect run_command("check plain.csv more.csv") == failure(
       3,
       "table rejected: two rows could answer the same question: "
-        + "sample.csv line 8 (starroot, hot pack, pint, 0 ft to 3000 ft) and "
+        + "plain.csv line 8 (starroot, hot pack, pint, 0 ft to 3000 ft) and "
         + "more.csv line 2 (starroot, hot pack, pint, 914.4 m to 2000 m)",
     )
   })
@@ -47,19 +74,19 @@ test "check names a bad cell" with scenarios {
 test "a table has to be given, and has to be there" with scenarios {
   with_tool(() => {
     expect run_command("check").exit_code == 2
-    expect run_command("check sample.csv x") == failure(2, `"x": no such file or folder`)
+    expect run_command("check plain.csv x") == failure(2, `"x": no such file or folder`)
   })
 }
 
-fn look_up_sample(options: Str) -> CommandResult { run_command("lookup sample.csv {options}") }
+fn look_up_plain(options: Str) -> CommandResult { run_command("lookup plain.csv {options}") }
 
 test "lookup prints the time, the pressure, the row and the source" with scenarios {
   with_tool(() => {
-    expect look_up_sample("--product Starroot --pack raw --jar pint --altitude 500m")
+    expect look_up_plain("--product Starroot --pack raw --jar pint --altitude 500m")
       == CommandResult {
         stdout: "Time:     41 minutes\n"
           + "Pressure: 12.5 psi\n"
-          + "Row:      sample.csv line 6 (starroot, raw pack, pint, 1001 ft to 3000 ft)\n"
+          + "Row:      plain.csv line 6 (starroot, raw pack, pint, 1001 ft to 3000 ft)\n"
           + "Source:   MADE UP sample data. Never use it for food.\n",
       }
   })
@@ -68,21 +95,21 @@ test "lookup prints the time, the pressure, the row and the source" with scenari
 test "lookup says so if the row lists no pressure" with scenarios {
   with_tool(() => {
     answer =
-      look_up_sample("--product 'moonberry jam' --pack hot --jar 'half pint' --altitude 1000ft")
+      look_up_plain("--product 'moonberry jam' --pack hot --jar 'half pint' --altitude 1000ft")
     expect answer.stdout.starts_with("Time:     7 minutes\nPressure: none listed\n")
   })
 }
 
 test "an altitude may be below sea level" with scenarios {
   with_tool(() => {
-    answer = look_up_sample("--product 'cloud beans' --pack hot --jar '500 ml' --altitude -86m")
+    answer = look_up_plain("--product 'cloud beans' --pack hot --jar '500 ml' --altitude -86m")
     expect answer.stdout.starts_with("Time:     29 minutes\nPressure: 66 kPa\n")
   })
 }
 
 test "a refusal prints no answer" with scenarios {
   with_tool(() => {
-    expect look_up_sample("--product starroot --pack hot --jar quart --altitude 0ft")
+    expect look_up_plain("--product starroot --pack hot --jar quart --altitude 0ft")
       == failure(1, `refused: the jar "quart" isn't listed for starroot, hot pack (listed: pint)`)
   })
 }
@@ -90,7 +117,7 @@ test "a refusal prints no answer" with scenarios {
 test "a conflict stops even the lookups that it doesn't touch" with scenarios {
   with_tool(() => {
     write_file("more.csv", "{header_line}starroot,hot,pint,0 m,9 m,50,15 psi,made up\n")
-    answer = look_up_sample("more.csv --product starroot --pack raw --jar pint --altitude 0ft")
+    answer = look_up_plain("more.csv --product starroot --pack raw --jar pint --altitude 0ft")
     expect answer.exit_code == 3 and answer.stdout == ""
   })
 }
@@ -114,7 +141,7 @@ test "a question that's incomplete or unclear gets no answer" with scenarios {
   )
 
   with_tool(() => {
-    answer = look_up_sample("--product starroot --jar pint {unclear}")
+    answer = look_up_plain("--product starroot --jar pint {unclear}")
     expect answer.exit_code == 2 and answer.stdout == ""
   })
 }
@@ -166,7 +193,7 @@ test "a file's name can't add a line to an answer, or redraw it" with scenarios 
 test "nor can a file's name or a question do that to a failure" with scenarios {
   mark = each("\n", "\r", "\u{1b}", "\u{9b}", "\u{202e}")
   (exit_code, command) = each(
-    (1, "lookup sample.csv --product 'a{mark}b' --pack raw --jar pint --altitude 0ft"),
+    (1, "lookup plain.csv --product 'a{mark}b' --pack raw --jar pint --altitude 0ft"),
     (2, "check 'missing{mark}.csv'"),
     (3, "check 'bad{mark}.csv'"),
     (3, "check 'good{mark}.csv' 'good{mark}.csv'"),
@@ -201,7 +228,7 @@ test "both commands read every table that they're given" with scenarios {
 test "a file that isn't UTF-8 stops them all" with scenarios {
   with_tool(() => {
     write_file("latin.csv", concat([header_line, "pur", [0xe9], "e,raw,pint,0 m,1 m,5,none,x\n"]))
-    answer = look_up_sample("latin.csv {pint_at_sea_level}")
+    answer = look_up_plain("latin.csv {pint_at_sea_level}")
     expect answer.exit_code == 2 and answer.stdout == ""
   })
 }

@@ -40,3 +40,26 @@ echo 'Food 0,raw,pint,no limit,0 m,5,none,made up' >> large.csv
 expect_exit 3 check large.csv
 expect_text err 'large.csv line 2 ('
 expect_text err 'large.csv line 200002 ('
+
+# Two rows of 50,000 jars each, for both packs and both gauges. They share just one jar.
+wide_row() {
+  awk -v first="$1" 'BEGIN {
+    printf "food,raw or hot,jar %d", first
+    for (j = 1; j < 50000; j++) printf " or jar %d", first + j
+    print ",dial gauge or weighted gauge,0 ft,1000 ft,41,9 psi,made up"
+  }'
+}
+
+echo 'product,pack,jar,canner,altitude_from,altitude_to,minutes,pressure,source' > wide.csv
+wide_row 1 >> wide.csv
+expect_exit 0 lookup wide.csv --product food --pack hot --jar 'jar 50000' \
+  --canner 'weighted gauge' --altitude 0ft
+expect_text out 'Canner:   weighted gauge'
+
+expect_exit 1 lookup wide.csv --product food --pack hot --jar 'jar 0' --altitude 0ft
+expect_text err '(listed: jar 1; jar 2; '
+
+wide_row 50000 >> wide.csv
+expect_exit 3 check wide.csv
+expect_text err 'wide.csv line 2 ('
+expect_text err 'wide.csv line 3 ('
