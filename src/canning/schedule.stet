@@ -88,6 +88,38 @@ fn groups_of(row: Row) -> List<Group> {
   groups
 }
 
+proof fn conflicts_share_a_group(a: Row, b: Row) {
+  claim if a.conflicts_with(b) {
+    any group: Group { group.includes(a) and group.includes(b) }
+  }
+
+  prove every pack in a.packs {
+    every jar in a.jars {
+      every canner: Canner? {
+        group = Group { product: a.product.key, pack, jar: jar.key, canner }
+        if a.product.key == b.product.key
+            and b.packs.has(pack)
+            and b.lists_jar(jar)
+            and a.lists_canner(canner)
+            and b.lists_canner(canner) {
+          group.includes(a) and group.includes(b)
+        }
+      }
+    }
+  }
+}
+
+// The first `count` rows are each listed under all of their groups.
+spec fn are_filed(positions: Map<Group, List<Int>>, rows: [Row], count: Int) -> Bool {
+  every i, row in rows {
+    every group: Group {
+      if i < count and group.includes(row) {
+        positions.get(group) is some(listed) and listed.has(i)
+      }
+    }
+  }
+}
+
 // Returns the positions of two rows that conflict.
 fn find_conflict(rows: [Row]) -> (Int, Int)? {
   claim (result is none) == has_no_conflict(rows)
@@ -96,17 +128,36 @@ fn find_conflict(rows: [Row]) -> (Int, Int)? {
   var positions = Map<Group, List<Int>>()
   for later, row in rows {
     invariant has_no_conflict(rows[..later])
-    invariant every i in 0..later {
-      every group: Group {
-        if group.includes(rows[i]) { positions.get(group) is some(listed) and listed.has(i) }
-      }
-    }
-
+    invariant are_filed(positions, rows, later)
     invariant every group, listed in positions {
       every i in listed { 0 <= i < later and group.includes(rows[i]) }
     }
 
-    for group in take groups_of(row) {
+    prove every i in 0..later {
+      if rows[i].conflicts_with(row) {
+        any group: Group { group.includes(rows[i]) and group.includes(row) }
+      }
+    } by {
+      conflicts_share_a_group(rows[i], row)
+    }
+
+    spec groups = groups_of(row)
+    for done, group in take groups_of(row) {
+      invariant are_filed(positions, rows, later)
+      invariant every other, listed in positions {
+        every i in listed { 0 <= i <= later and other.includes(rows[i]) }
+      }
+
+      invariant every other in groups[..done] {
+        positions.get(other) is some(listed) and listed.has(later)
+      }
+
+      invariant every other in groups[..done] {
+        every i in 0..later {
+          not (other.includes(rows[i]) and rows[i].band.overlaps(row.band))
+        }
+      }
+
       edit peers = positions.get_or_insert(group, [])
 
       // A row that's built by hand may repeat a choice, and so meet itself here.
