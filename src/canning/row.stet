@@ -72,6 +72,58 @@ pub spec fn Row.conflicts_with(self, other: Row) -> Bool {
     and any height: i128 { @band.holds(height) and other.band.holds(height) }
 }
 
+// This row is the other one, with just one of its choices left in each cell.
+spec fn Row.is_combination_of(self, row: Row) -> Bool {
+  (@product, @band, @minutes, @pressure) == (row.product, row.band, row.minutes, row.pressure)
+    and (@packs is [pack] and row.packs.has(pack))
+    and (@jars is [jar] and row.jars.has(jar))
+    and if @canners is [canner] {
+      row.canners.has(canner)
+    } else {
+      @canners.size == 0 and row.canners.size == 0
+    }
+}
+
+// A row with choices answers exactly as its combinations would, written one to a row.
+pub proof fn answers_as_its_combinations(row: Row, question: Question) {
+  claim row.answers(question)
+    == any single: Row { single.is_combination_of(row) and single.answers(question) }
+
+  if row.answers(question)
+      and row.jars.first_where(jar => jar.key == question.jar.key) is some(jar) {
+    single = row.narrowed(question.pack, jar, question.canner)
+    prove single.is_combination_of(row) and single.answers(question)
+  }
+}
+
+// And it conflicts exactly as they would.
+pub proof fn conflicts_as_its_combinations(row: Row, other: Row) {
+  claim row.conflicts_with(other) == any single: Row {
+    single.is_combination_of(row) and single.conflicts_with(other)
+  }
+
+  claim row.conflicts_with(other) == other.conflicts_with(row)
+
+  prove every pack in row.packs {
+    every jar in row.jars {
+      every canner: Canner? {
+        if row.lists_canner(canner) { row.narrowed(pack, jar, canner).is_combination_of(row) }
+      }
+    }
+  }
+}
+
+spec fn Row.narrowed(self, pack: Pack, jar: Name, canner: Canner?) -> Row {
+  require @lists_canner(canner)
+
+  Row {
+    ..self,
+    packs: [pack],
+    jars: [jar],
+    canners: if canner is some(named) { [named] } else { [] },
+  }
+}
+
 // A question is matched a part at a time, and each of these includes the one before.
 pub fn Row.has_product_of(self, question: Question) -> Bool { @product.key == question.product.key }
 

@@ -49,6 +49,12 @@ pub fn Schedule.look_up(self, question: Question) -> Row fails Refusal {
     }
   }
 
+  // Nobody gets another canner's row, a gauge with no pressure, or boiling water with one.
+  claim if succeeds and question.canner is none { result.canners.size == 0 }
+  claim if succeeds and question.canner is some(named) {
+    result.canners.has(named) and (result.pressure is none) == (named is :boiling_water)
+  }
+
   @rows.first_where(row => row.has_canner_of(question) and row.band.covers(question.altitude))
     else fail Refusal.explain(question, @rows)
 }
