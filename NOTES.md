@@ -4,6 +4,9 @@
 - A jar cell is a list only if `or` stands in it as a word, with spaces around it. So `pint, quart`,
   `pint/quart` and `pint,or quart` each still load as one jar, since `pint, wide mouth` has to. Such
   a row doesn't answer for `pint`, or conflict with a row that does. Should any of them be rejected?
+- Bands that overlap by a few millimeters, such as one to `below 1000.01 ft` and one from
+  `above 1000 ft`, conflict even if no question, with its two decimal places, could land in both.
+  That's the safer reading of "just when some question would get both". Should they load?
 
 ## Rules that must always hold
 1. Any time and pressure that I'm given come unchanged from one row, which lists my product, my
@@ -17,7 +20,8 @@
 8. I'm never given a time or a pressure from a row that doesn't list the canner that I named, and
    I'm never given one canner's row when I named none.
 9. An answer for a gauge always has a pressure, and one for boiling water never does.
-10. A row with choices answers and conflicts exactly as its combinations would, written one to a row.
+10. A row with choices answers and conflicts exactly as its combinations would, written one to a
+    row.
 
 ## Other rules
 - Two rows conflict even if they give the same time and pressure, and even if they're in different

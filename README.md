@@ -106,31 +106,41 @@ both rows. `look_up` fails with a `Refusal`, whose `mismatch` is `:product`, `:p
 These are proved for every input, from the text of your tables to the answer. The table format that
 the proofs go by is written out in src/canning/format.stet.
 - Every line of every table, apart from the header and blank lines, becomes one row, in order. Its
-  time, pressure, pack and altitudes are those in its cells. A number that's too large to hold
-  counts as unclear.
-- Tables are rejected as invalid just when one of them isn't CSV, lacks the header, or has a line
-  with a missing or unclear cell or an empty band. The failure names such a table.
-- Otherwise they're rejected as a conflict just when two lines, in one table or in two, have the
-  same product, pack and jar and their bands overlap. The failure holds two such rows.
+  time, pressure, packs, canners and altitudes are those in its cells. A number that's too large to
+  hold counts as unclear.
+- Tables are rejected as invalid just when one of them isn't CSV, lacks a header, or has a line with
+  a missing, extra or unclear cell, an unclear list, an empty band, or a pressure that doesn't suit
+  one of its canners. The failure names such a table.
+- Otherwise they're rejected as a conflict just when two lines, in one table or in two, share a
+  product, a pack, a jar and a canner (or both name none), and their bands overlap. The failure
+  holds two such rows.
 - So at most one row answers any question, even exactly on a boundary. Feet and meters are compared
   without rounding.
 - An answer is written on a line of the table that it names, and that line lists your product, pack,
-  jar and altitude. If any line lists your case, you get its time, pressure and source.
-- Otherwise you're refused, and the part that's blamed is the first of product, pack, jar and
-  altitude that the rows don't list. A refusal of the jar lists each jar for your product and pack
-  once, and a refusal of the altitude lists just the bands for your product, pack and jar.
+  jar, canner and altitude. If you named no canner, it names none. If any line lists your case, you
+  get its time, pressure and source.
+- An answer for a gauge always has a pressure, and one for boiling water never does.
+- A row with choices answers a question, or conflicts with another row, just when one of its
+  combinations would as a row of its own.
+- If no line lists your case, you're refused, and the part that's blamed is the first of product,
+  pack, jar, canner and altitude that the rows don't list. A refusal of the jar lists each jar for
+  your product and pack once. A refusal of the canner lists each canner for your product, pack and
+  jar once, and says whether any such row names none. A refusal of the altitude lists just the bands
+  for your product, pack, jar and canner.
 - `load` and `look_up` always end and never panic, unless memory runs out.
 - A name, or a row's file and line, never prints with a control character in it.
 - The command gives the library every file that you name, and `lookup` asks it your question. An
-  answer has four lines, which hold the row's time, its pressure if it has one, and its source. No
-  line holds a control character.
+  answer has four lines, which hold the row's time, its pressure if it has one, and its source. If
+  you named a canner, one more gives it after the pressure. No line holds a control character.
 
 The proofs rely on the claims of Stet's own libraries, such as how CSV is split into cells and how a
 decimal is read. They stop at these, which are only tested:
 - Which spellings count as the same name, and how extra spaces are dropped from a name, a source or
   the end of a band. The claims use the same two functions as the code, `Name.new` and
   `single_spaced`. Times and pressures pass through neither.
-- Line numbers, and which fault a rejected table is blamed for.
+- Where a cell is split into choices. The claims use the code's `choices.split` too.
+- Line numbers, which fault a rejected table is blamed for, and which pair is named if several
+  conflict.
 - How a pressure's digits and unit are written, how a row, a count, a refusal or a rejection is
   printed, and that the rest of a failure's message holds no control character.
 - Splitting the command line into options, the exit codes, and that the command fails only when the
@@ -138,7 +148,9 @@ decimal is read. They stop at these, which are only tested:
 - The label on the sample data.
 
 The tests compare the whole library with an independent model on generated tables, try generated
-names, times, pressures and blank lines, and run the built command on 200,000 rows.
+names, lists, times, pressures and blank lines, and run the built command on 200,000 rows and on
+rows of 50,000 jars.
 
-Loading two million rows takes about 3 seconds and 1 GB. Bands for the same product, pack and jar
-are compared in pairs, so 10,000 of those take 0.3 seconds, and 100,000 take about a minute.
+Loading two million rows takes about 3 seconds and 1.3 GB. Bands for the same product, pack, jar
+and canner are compared in pairs, so 10,000 of those take 0.3 seconds, and 100,000 take about a
+minute.
