@@ -1,12 +1,13 @@
 # Notes
 
 ## Open questions
-- A jar cell is a list only if `or` stands in it as a word, with spaces around it. So `pint, quart`,
-  `pint/quart` and `pint,or quart` each still load as one jar, since `pint, wide mouth` has to. Such
-  a row doesn't answer for `pint`, or conflict with a row that does. Should any of them be rejected?
-- Bands that overlap by a few millimeters, such as one to `below 1000.01 ft` and one from
-  `above 1000 ft`, conflict even if no question, with its two decimal places, could land in both.
-  That's the safer reading of "just when some question would get both". Should they load?
+- The ticket has spaces and punctuation not matter in a name. Taken to the letter, that gives a
+  `1.5 L` jar the time for `15 L`, `.5 L` that for `5 L`, and `1 1/2 pint` that for `11/2 pint`,
+  against rule 1. So marks still count where they make another number (rule 13). Is that right?
+- Two spellings can be read either way. A period straight after a letter ends an abbreviation, so
+  `No.2` is `No. 2`, but then `jar.5 L` is `jar 5 L`. A comma before exactly three digits groups
+  thousands, so `1,000 mL` is `1000 mL`, but then `1,500 L` isn't `1.5 L` or `1.500 L`. Should
+  either be rejected instead?
 
 ## Rules that must always hold
 1. Any time and pressure that I'm given come unchanged from one row, which lists my product, my
@@ -22,6 +23,9 @@
 9. An answer for a gauge always has a pressure, and one for boiling water never does.
 10. A row with choices answers and conflicts exactly as its combinations would, written one to a
     row.
+11. However I space or punctuate the words of a product or a jar, I get the same row.
+12. Spacing or punctuating a name's words another way in one row never hides a conflict.
+13. Ignoring spaces and punctuation never turns one number in a name into another.
 
 ## Other rules
 - Two rows conflict even if they give the same time and pressure, and even if they're in different
@@ -36,7 +40,13 @@
 - Names also match regardless of how an accent was typed, and of the invisible characters that
   Unicode calls ignorable, such as a zero-width space or a soft hyphen.
 - Those invisible characters don't hide the word `or` either. A choice is empty if it has nothing
-  else, and repeated if it matches another as a name does, so `pint or PINT` is rejected.
+  else. A jar is also empty if it's only punctuation, and repeated if it matches another as a name
+  does, so `pint or -` and `half pint or Half-pint` are rejected.
+- The curly apostrophes are `‘` and `’`. The only hyphen is `-`, so a dash such as `–` counts.
+- Punctuation counts in the word `or`, a pack, a canner and a source. So `pint -or- quart` is one
+  jar, `dial-gauge` isn't a canner, and `-` is a source.
+- `pint, quart`, `pint/quart` and `pint,or quart` each load as one jar.
+- Bands that overlap by a few millimeters conflict, even if no question could land in both.
 - A refusal lists the jars, canners or bands that the tables do have, but never a time or a
   pressure. A jar is listed singly and once, as it's first spelled.
 - A row is described with all of its choices, in the order written, and its canners follow its jars.
