@@ -1,28 +1,31 @@
 // Lists of choices in one cell, such as "pint or quart".
 import unicode
 import ./format
-import ./name { Name }
+import ./name { Name, folded }
+
+// What a cell lists. Jars are names, and packs and canners are keywords.
+pub type Kind = names | keywords
 
 // Returns the text between the words "or", single spaced. A cell without that word has one choice.
 pub fn split(cell: Str) -> List<Text> {
   unicode.words(cell).split_where(is_or).map(words => words.join(" "))
 }
 
-// The word is matched as a name is, or an invisible character could turn a list into one long name.
+// The word is folded, or an invisible character could turn a list into one long name.
 // Only a word that isn't ASCII can have one, so the rest are spared that work.
 fn is_or(word: Str) -> Bool {
-  if word.is_ascii() { word.equals_no_case_ascii("or") } else { Name(word).key == "or" }
+  if word.is_ascii() { word.equals_no_case_ascii("or") } else { folded(word) == "or" }
 }
 
 // In "4 oz, pint or quart" the comma may part two choices, or belong to one.
-pub fn are_clear(choices: [Text]) -> Bool {
-  claim result == format.is_clear_list(choices)
+pub fn are_clear(choices: [Text], kind: Kind) -> Bool {
+  claim result == format.is_clear_list(choices, kind)
 
   if choices.size == 1 { return true }
 
   var seen = Set<Text>()
   for choice in choices {
-    key = Name(choice).key
+    key = if kind is :names { Name(choice).key } else { folded(choice) }
     if key.is_empty() or choice.has(',') or not seen.add(key) { return false }
   }
 

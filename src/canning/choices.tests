@@ -8,6 +8,11 @@ test "only the whole word does" {
   expect split(cell) == [cell]
 }
 
+test "punctuation in or beside the word keeps it from parting choices" {
+  word = each("-or-", "or,", "o.r", "or\u{2019}", "\u{2018}or\u{2019}", "o\u{ad}r.")
+  expect split("pint {word} quart") == ["pint {word} quart"]
+}
+
 test "each choice stands alone" { expect split("12 or 16 oz") == ["12", "16 oz"] }
 
 table Word   | text: Str {

@@ -7,7 +7,7 @@ import ./band { Band }
 import ./canner { Canner }
 import ./canning { TableFile }
 import ./choices
-import ./name { Name, single_spaced }
+import ./name { Name, folded, single_spaced }
 import ./row { Pack, Pressure, Row }
 
 // A line of CSV, as the bytes of its cells.
@@ -134,7 +134,7 @@ pub spec fn is_name(name: Name, cell: Str) -> Bool {
 pub spec fn are_packs(packs: [Pack], cell: Str) -> Bool {
   opaque
   any listed: List<Text> {
-    are_choices(listed, cell)
+    are_choices(listed, cell, :keywords)
       and packs.size == listed.size
       and every at in 0..packs.size { is_pack(packs[at], listed[at]) }
   }
@@ -143,7 +143,7 @@ pub spec fn are_packs(packs: [Pack], cell: Str) -> Bool {
 pub spec fn are_jars(jars: [Name], cell: Str) -> Bool {
   opaque
   any listed: List<Text> {
-    are_choices(listed, cell)
+    are_choices(listed, cell, :names)
       and jars.size == listed.size
       and every at in 0..jars.size { is_name(jars[at], listed[at]) }
   }
@@ -152,24 +152,28 @@ pub spec fn are_jars(jars: [Name], cell: Str) -> Bool {
 pub spec fn are_canners(canners: [Canner], cell: Str) -> Bool {
   opaque
   any listed: List<Text> {
-    are_choices(listed, cell)
+    are_choices(listed, cell, :keywords)
       and canners.size == listed.size
       and every at in 0..canners.size { is_canner(canners[at], listed[at]) }
   }
 }
 
-pub spec fn are_choices(listed: [Text], cell: Str) -> Bool {
+pub spec fn are_choices(listed: [Text], cell: Str, kind: choices.Kind) -> Bool {
   opaque
-  is_safe(cell) and listed == choices.split(cell) and is_clear_list(listed)
+  is_safe(cell) and listed == choices.split(cell) and is_clear_list(listed, kind)
 }
 
 // One choice isn't a list, and may be any name. In a list, none is empty, repeated or has a comma.
-pub spec fn is_clear_list(listed: [Text]) -> Bool {
+pub spec fn is_clear_list(listed: [Text], kind: choices.Kind) -> Bool {
   listed.size == 1 or every j in 0..listed.size {
-    Name(listed[j]).key != ""
+    key_of(listed[j], kind) != ""
       and not listed[j].has(',')
-      and every i in 0..j { Name(listed[i]).key != Name(listed[j]).key }
+      and every i in 0..j { key_of(listed[i], kind) != key_of(listed[j], kind) }
   }
+}
+
+spec fn key_of(choice: Str, kind: choices.Kind) -> Text {
+  if kind is :names { Name(choice).key } else { folded(choice) }
 }
 
 pub spec fn is_pack(pack: Pack, cell: Str) -> Bool {
@@ -221,7 +225,8 @@ pub spec fn is_pressure(listed: Pressure?, cell: Str) -> Bool {
 }
 
 pub spec fn is_source(source: Str, cell: Str) -> Bool {
-  any name: Name { is_name(name, cell) and source == name.written }
+  opaque
+  is_safe(cell) and source == single_spaced(cell) and folded(cell) != ""
 }
 
 // The format is unambiguous: a line lists at most one row.

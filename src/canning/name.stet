@@ -8,9 +8,13 @@ import unicode
 // Case follows Unicode's default rules, which don't pair the Turkish İ with i, or I with ı.
 pub type Name { pub readonly written: Text, pub readonly key: Text }
 
-pub fn Name.new(text: Str) -> Name {
+pub fn Name.new(text: Str) -> Name { Name { written: single_spaced(text), key: folded(text) } }
+
+// Returns text without its case, extra spaces and ignorable characters. This is how to compare text
+// that isn't a product or a jar.
+pub fn folded(text: Str) -> Text {
   visible = unicode.split_where(text, unicode.is_default_ignorable).join("")
-  Name { written: single_spaced(text), key: unicode.name_key(single_spaced(visible)) }
+  unicode.name_key(single_spaced(visible))
 }
 
 pub fn single_spaced(text: Str) -> Text { unicode.words(text).join(" ") }

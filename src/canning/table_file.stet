@@ -6,7 +6,7 @@ import ./band { Band, Bottom, Top }
 import ./canner { Canner }
 import ./choices
 import ./format
-import ./name { Name, single_spaced }
+import ./name { Name, folded, single_spaced }
 import ./row { Location, Minutes, Pack, Pressure, PressureUnit, Row }
 
 // A table has just these columns, in this order, though it may leave out the canner. Another column
@@ -153,7 +153,7 @@ fn read_row(cells: [Text], width: Int, location: Location) -> Row fails Problem 
   band = read_band(rest[0], rest[1])
   minutes = read_minutes(rest[2])
   pressure = read_pressure(rest[3])
-  source = read_name(rest[4], :source).written
+  source = read_source(rest[4])
 
   if band.is_empty() { fail :empty_band(band) }
   if canners.first_where(canner => canner.has_gauge != (pressure is not none)) is some(canner) {
@@ -178,13 +178,13 @@ fn read_packs(cell: Str) -> List<Pack> fails Problem {
     (succeeds and result == packs) == format.are_packs(packs, cell)
   }
 
-  read_choices(cell, :pack).map(choice => read_pack(choice))
+  read_choices(cell, :pack, :keywords).map(choice => read_pack(choice))
 }
 
 fn read_jars(cell: Str) -> List<Name> fails Problem {
   claim every jars: List<Name> { (succeeds and result == jars) == format.are_jars(jars, cell) }
 
-  read_choices(cell, :jar).map(choice => read_name(choice, :jar))
+  read_choices(cell, :jar, :names).map(choice => read_name(choice, :jar))
 }
 
 fn read_canners(cell: Str) -> List<Canner> fails Problem {
@@ -192,17 +192,17 @@ fn read_canners(cell: Str) -> List<Canner> fails Problem {
     (succeeds and result == canners) == format.are_canners(canners, cell)
   }
 
-  read_choices(cell, :canner).map(choice => read_canner(choice))
+  read_choices(cell, :canner, :keywords).map(choice => read_canner(choice))
 }
 
-fn read_choices(cell: Str, column: Column) -> List<Text> fails Problem {
+fn read_choices(cell: Str, column: Column, kind: choices.Kind) -> List<Text> fails Problem {
   claim every listed: List<Text> {
-    (succeeds and result == listed) == format.are_choices(listed, cell)
+    (succeeds and result == listed) == format.are_choices(listed, cell, kind)
   }
 
   check_safe(cell, column)
   found = choices.split(cell)
-  if not choices.are_clear(found) { fail :unclear_list(column, single_spaced(cell)) }
+  if not choices.are_clear(found, kind) { fail :unclear_list(column, single_spaced(cell)) }
   found
 }
 
@@ -251,6 +251,16 @@ fn read_pressure(cell: Str) -> Pressure? fails Problem {
     (number, symbol) = try amount.read_with_unit(text)
     unit = try PressureUnit.all.first_where(unit => unit.symbol.equals_no_case_ascii(symbol))
     if number > 0 { some(Pressure { amount: number, unit }) } else { none }
+  })
+}
+
+fn read_source(cell: Str) -> Text fails Problem {
+  claim every source: Text {
+    (succeeds and result == source) == format.is_source(source, cell)
+  }
+
+  read_cell(cell, :source, text => {
+    if folded(text).is_empty() { none } else { some(single_spaced(text)) }
   })
 }
 

@@ -214,6 +214,26 @@ test "every choice has to be clear by itself" {
     == `t line 3: canner is "dial", but must be boiling water, dial gauge or weighted gauge`
 }
 
+test "punctuation counts in a pack or a canner, alone or in a list" {
+  (column, start, text) = each(
+    (Column.pack, "", "raw."),
+    (Column.pack, "raw or ", "raw."),
+    (Column.pack, "raw or ", "-"),
+    (Column.canner, "", "dial-gauge"),
+    (Column.canner, "dial gauge or ", "dialgauge"),
+  )
+
+  expect complaint(with_cell(column, start + text))
+    == "t line 3: {column} is \"{text}\", but must be {column.expected}"
+}
+
+test "a source may be just punctuation, but has to be visible" {
+  text = each("-", "...", "\u{2019} -")
+  expect row_with(:source, text).source == text
+  expect complaint(with_cell(:source, "\u{200b}"))
+    == "t line 3: source is \"\u{200b}\", but must be {Column.source.expected}"
+}
+
 test "a cell can't hide rows or redraw the screen" {
   expect complaint(with_cell(:source, each("\"a\n{good_row}\"", "a\u{1b}[2A", "a\u{202e}b")))
     == "t line 3: source has a line break or another control character"
