@@ -1,14 +1,17 @@
 // The names of products and jars.
 import printf
 import unicode
+import ./marks
 
-// Two names mean the same thing if their keys are equal. A key ignores case, the width of spaces,
-// how an accent was typed and Unicode's ignorable characters, so that none of those can hide a
-// conflict between rows. It ignores nothing else: "pint" isn't "pints", and "500 ml" isn't "0.5 l".
+// Two names mean the same thing if their keys are equal. A key ignores case, how an accent was
+// typed and what `marks.strip` drops, so that none of those can hide a conflict between rows. It
+// ignores nothing else: "pint" isn't "pints", and "500 ml" isn't "0.5 l".
 // Case follows Unicode's default rules, which don't pair the Turkish İ with i, or I with ı.
 pub type Name { pub readonly written: Text, pub readonly key: Text }
 
-pub fn Name.new(text: Str) -> Name { Name { written: single_spaced(text), key: folded(text) } }
+pub fn Name.new(text: Str) -> Name {
+  Name { written: single_spaced(text), key: unicode.name_key(marks.strip(text)) }
+}
 
 // Returns text without its case, extra spaces and ignorable characters. This is how to compare text
 // that isn't a product or a jar.

@@ -4,11 +4,51 @@ test "case, spacing and invisible characters don't make another name" {
 }
 
 test "a similar name is another name" {
-  expect Name(each("pints", "half pint", "pin", "pi nt", "pínt", "")).key != Name("pint").key
-  expect Name("1.5 l").key != Name("15 l").key
+  expect Name(each("pints", "half pint", "pin", "pínt", "")).key != Name("pint").key
+  expect Name("beans, snap").key != Name("snap beans").key
 }
 
-test "a name prints as it was written" { expect "{Name(" 500  mL ")}" == "500 mL" }
+// Within a family every spelling is the same name, and no two families are.
+const families: List<List<Text>> = [
+  ["half pint", "half-pint", "halfpint", "Half - Pint", "-half, pi nt."],
+  ["farmer's", "farmer\u{2019}s", "farmer\u{2018}s", "farmers", "farmers'"],
+  ["12 oz.", "12oz", "12-oz", "12. o.z.", "'12' oz", "- 12 oz"],
+  ["No. 2 can", "no 2 can", "No.2 can", "no2can", "no-2-can", "no,2 can"],
+  ["caf\u{e9}.2", "cafe\u{301}.2", "caf\u{e9} 2"],
+  ["(tall), 12 oz", "(tall),12 oz", "(tall) 12 oz"],
+  ["1½ pint", "1 ½ pint", "1-½ pint"],
+  // Marks never make one number into another.
+  ["1.5 L", "1.5L", "1.5-l.", "1\u{200b}.\u{ad}5 L"],
+  ["1,5 L"],
+  ["15 L", "1\u{200b}5 L"],
+  ["1 5 L", "1-5 L", "1, 5 L", "1. 5 L", "1'5 L"],
+  ["1 .5 L", "1-.5 L"],
+  [".5 L", " .5L"],
+  [",5 L", " ,5L"],
+  ["5 L", "5. L", ". 5 L"],
+  ["jar .5 L", "jar, .5 L", "jar-.5L"],
+  ["jar 5 L", "jar. 5 L"],
+  ["jar (.5 L)"],
+  ["jar (5 L)"],
+  ["1 1/2 pint", "1-1/2 pint", "1 - 1 / 2 pint"],
+  ["11/2 pint"],
+  ["\u{661}.\u{665} L"],
+  ["\u{661}\u{665} L"],
+]
+
+test "spaces and punctuation don't make another name, unless they make another number" {
+  spellings = families.flat_map(family => family.map(typed => (typed, family[0])))
+  for (a, family_of_a) in spellings {
+    for (b, family_of_b) in spellings {
+      expect (Name(a).key == Name(b).key) == (family_of_a == family_of_b)
+    }
+  }
+}
+
+test "a name prints as it was written" {
+  expect "{Name(" 500  mL ")}" == "500 mL"
+  expect "{Name("Farmer's half-pint, 12 oz.")}" == "Farmer's half-pint, 12 oz."
+}
 
 // A piece of a name: how it's typed, how it prints, and what it counts as when names are compared.
 table Piece        | typed: Str | printed: Str | meaning: Str {
@@ -25,6 +65,8 @@ table Piece        | typed: Str | printed: Str | meaning: Str {
   comma            | ","        | ","          | ","
   slash            | "/"        | "/"          | "/"
   hyphen           | "-"        | "-"          | "-"
+  apostrophe       | "'"        | "'"          | "'"
+  curly_apostrophe | "\u{2019}" | "\u{2019}"   | "'"
   bracket          | "("        | "("          | "("
   space            | " "        | " "          | " "
   no_break_space   | "\u{a0}"   | " "          | " "
@@ -36,7 +78,34 @@ fn tidy(text: Str) -> Text { text.split(' ').filter(word => word != "").join(" "
 
 fn name_of(pieces: [Piece]) -> Name { Name(pieces.map(piece => piece.typed).join("")) }
 
-fn meaning_of(pieces: [Piece]) -> Text { tidy(pieces.map(piece => piece.meaning).join("")) }
+// Reads a name as a list of its letters, its signs and its whole numbers.
+fn meaning_of(pieces: [Piece]) -> List<Text> {
+  chars = tidy(pieces.map(piece => piece.meaning).join("")).char_list()
+  var parts = List<Text>(), was_in_number = false
+  for at, c in chars {
+    is_in_number = c.is_digit() or is_point(chars, at)
+    if is_in_number and was_in_number {
+      parts[parts.size - 1].push_char(c)
+    } else if is_in_number or not is_ignored(c) {
+      parts.push("{c}")
+    }
+
+    was_in_number = is_in_number
+  }
+
+  parts
+}
+
+fn is_ignored(c: Char) -> Bool { c is ' ' | '-' | '.' | ',' | '\'' }
+
+fn is_point(chars: [Char], at: Int) -> Bool {
+  if chars.get(at + 1) is not some('0'..='9') { return false }
+  match chars[at] {
+    '.' => chars.get(at - 1) is not some('e' | '\u{e9}' | 's')
+    ',' => chars.get(at - 1) is some('0'..='9') or chars[..at].all(c => is_ignored(c))
+    else => false
+  }
+}
 
 test "names that differ in one piece match just when they mean the same" (
   start: List<Piece>,
@@ -64,8 +133,11 @@ test "a long name counts to its last letter" {
 test "the order of words counts" { expect Name("1 2 pint").key != Name("2 1 pint").key }
 
 test "no digit, fraction, letter or sign is taken for another" {
-  signs = List.filled_by(94, n => Char(u8(33 + n))) + "¼½¾⅓⅔⅛°×".char_list()
-  names = signs.map(sign => (Name("1{sign} l").key, sign.lower_ascii()))
+  signs = List.filled_by(94, n => Char(u8(33 + n))) + "¼½¾⅓⅔⅛°×–—“”′´".char_list()
+  names = signs.map(sign => {
+    (Name("1{sign} l").key, if is_ignored(sign) { ' ' } else { sign.lower_ascii() })
+  })
+
   for a in names {
     for b in names { expect (a.0 == b.0) == (a.1 == b.1) }
   }
@@ -76,7 +148,7 @@ test "Turkish capitals and look-alike characters make other names" {
   (a, b) = each(
     ("İncir", "incir"),
     ("KIRMIZI", "kırmızı"),
-    ("farmer's", "farmer\u{2019}s"),
+    ("farmer's", "farmer\u{b4}s"),
     ("pint\u{fffc}", "pint"),
   )
 

@@ -207,6 +207,30 @@ test "a jar is repeated however its name is typed" {
   }
 }
 
+test "punctuation hides neither a repeated jar nor an empty one" {
+  cell = each("half pint or half-pint", "12 oz. or pint or 12oz", "pint or -")
+  expect read_rows("t", with_cell(:jar, cell)) fails InvalidTable {
+    problem: :unclear_list(:jar, cell),
+    ..,
+  }
+}
+
+test "jars whose numbers differ aren't repeated" {
+  expect row_with(:jar, "1.5 L or 15 L or .5 L or 5 L").jars.size == 4
+}
+
+test "a product or a jar of just spaces and punctuation is blank" {
+  column = each(Column.product, Column.jar)
+  text = each("-", ".", ",", "'", "\u{2019}", "- . \u{200b},")
+  expect complaint(with_cell(column, "\"{text}\""))
+    == "t line 3: {column} is \"{text}\", but must be a name"
+}
+
+test "a jar without the word or between spaces is one jar" {
+  text = each("pint, quart", "pint/quart", "pint,or quart", "pint-or-quart")
+  expect row_with(:jar, "\"{text}\"").jars == [Name(text)]
+}
+
 test "every choice has to be clear by itself" {
   expect complaint(with_cell(:pack, each("raw or warm", "warm or hot")))
     == `t line 3: pack is "warm", but must be raw or hot`

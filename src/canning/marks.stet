@@ -1,0 +1,61 @@
+// The spaces and punctuation that don't matter in a name, unless they're part of a number.
+import unicode
+
+pub fn is_mark(c: Char) -> Bool {
+  c.is_space() or c is '-' | '.' | ',' | '\'' | '\u{2018}' | '\u{2019}'
+}
+
+// Drops the marks and Unicode's ignorable characters, but keeps each number what it was. Otherwise
+// a "1.5 L" jar would be given the time for "15 L", and "1 1/2 pint" that for "11/2 pint".
+pub fn strip(text: Str) -> Text {
+  var kept = Text(), last: Char? = none, gap = Gap.empty
+  for c in text.chars {
+    if unicode.is_default_ignorable(c) { continue }
+    if is_mark(c) {
+      gap = widened(gap, c)
+      continue
+    }
+
+    if unicode.is_digit(c) { kept.add(kept_before_digit(side_of(last), gap)) }
+    kept.push_char(c)
+    last = c
+    gap = :empty
+  }
+
+  kept
+}
+
+// A run of marks.
+type Gap = empty | lone_period | lone_comma | ends_in_period | ends_in_comma | other
+
+table widened(gap: Gap, mark: Char) -> Gap {
+  :empty | '.' => :lone_period
+  :empty | ',' => :lone_comma
+  _      | '.' => :ends_in_period
+  _      | ',' => :ends_in_comma
+  _      | _   => :other
+}
+
+// What comes before a gap.
+type Side = start | digit | letter | sign
+
+fn side_of(last: Char?) -> Side {
+  c = last else return :start
+  if unicode.is_digit(c) { return :digit }
+
+  // An accent that's typed by itself belongs to the letter before it.
+  is_accent = unicode.category(c) is :nonspacing_mark | :spacing_mark | :enclosing_mark
+  if unicode.is_letter(c) or is_accent { :letter } else { :sign }
+}
+
+// What's left of a gap that a digit follows.
+table kept_before_digit(side: Side, gap: Gap) -> Str {
+  :digit  | :lone_period                    => "."   // 1.5
+  :digit  | :lone_comma                     => ","   // 1,5
+  :digit  | :ends_in_period                 => " ."  // 2 .5
+  :digit  | :ends_in_comma or :other        => " "   // 1 1/2 or 1-1/2
+  :letter | :lone_period                    => ""    // No.2
+  _       | :lone_period or :ends_in_period => "."   // .5 or jar .5
+  :start  | :lone_comma or :ends_in_comma   => ","   // ,5
+  _       | _                               => ""
+}
