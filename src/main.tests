@@ -344,3 +344,115 @@ test "check names the line of a gauge that has no pressure" with scenarios {
       == failure(3, "table rejected: t.csv line 2: a row for a dial gauge must have a pressure")
   })
 }
+
+// Looks up a case in a table whose names are punctuated as they're published.
+fn expect_punctuated_lookup(options: Str, expected: CommandResult) {
+  rows: List<Text> = [
+    `"Beans, cloud",raw or hot,Half-pints or Pints,dial gauge,0 ft,2000 ft,41,9 psi,MADE UP`,
+    "beans cloud,raw or hot,half pints or pints,dial gauge,above 2000 ft,4000 ft,41,12.5 psi,MADE UP",
+    "sweet-and-sour starroot,hot,500 mL,boiling water,0 m,300 m,13,none,MADE UP",
+    "farmer's moonberry relish,hot,12 oz.,boiling water,0 ft,1000 ft,7,none,-",
+  ]
+
+  with_tool(() => {
+    write_file("t.csv", "{canner_header_line}{rows.join("\n")}\n")
+    expect run_command("lookup t.csv {options}") == expected
+  })
+}
+
+test "a name is found without its comma or hyphen, and prints with them" with scenarios {
+  expect_punctuated_lookup(
+    "--product 'beans cloud' --pack raw --jar halfpints --canner 'dial gauge' --altitude 2000ft",
+    CommandResult {
+      stdout: "Time:     41 minutes\n"
+        + "Pressure: 9 psi\n"
+        + "Canner:   dial gauge\n"
+        + "Row:      t.csv line 2 (Beans, cloud, raw or hot pack, Half-pints or Pints, dial gauge, "
+        + "0 ft to 2000 ft)\n"
+        + "Source:   MADE UP\n",
+    },
+  )
+}
+
+test "a name is found with its spaces and hyphens in other places" with scenarios {
+  expect_punctuated_lookup(
+    "--product 'Sweet and sour star-root' --pack hot --jar 500mL --canner 'boiling water' "
+      + "--altitude 300m",
+    CommandResult {
+      stdout: "Time:     13 minutes\n"
+        + "Pressure: none listed\n"
+        + "Canner:   boiling water\n"
+        + "Row:      t.csv line 4 (sweet-and-sour starroot, hot pack, 500 mL, boiling water, "
+        + "0 m to 300 m)\n"
+        + "Source:   MADE UP\n",
+    },
+  )
+}
+
+test "a name is found with a curly apostrophe, or without its period" with scenarios {
+  expect_punctuated_lookup(
+    "--product 'farmer\u{2019}s moonberry relish' --pack hot --jar 12-oz --canner 'boiling water' "
+      + "--altitude 0ft",
+    CommandResult {
+      stdout: "Time:     7 minutes\n"
+        + "Pressure: none listed\n"
+        + "Canner:   boiling water\n"
+        + "Row:      t.csv line 5 (farmer's moonberry relish, hot pack, 12 oz., boiling water, "
+        + "0 ft to 1000 ft)\n"
+        + "Source:   -\n",
+    },
+  )
+}
+
+test "a plural and the order of words still count, and a jar is listed once" with scenarios {
+  (names, reason) = each(
+    (
+      "--product 'beans, cloud' --jar half-pint",
+      `the jar "half-pint" isn't listed for beans, cloud, hot pack (listed: Half-pints; Pints)`,
+    ),
+    ("--product 'cloud beans' --jar pints", `the product "cloud beans" isn't listed`),
+  )
+
+  expect_punctuated_lookup(
+    "{names} --pack hot --canner 'dial gauge' --altitude 0ft",
+    failure(1, "refused: {reason}"),
+  )
+}
+
+test "punctuation hides no conflict, repeated jar or blank one from check" with scenarios {
+  rest = "boiling water,0 ft,1000 ft,7,none,MADE UP\n"
+  (rows, reason) = each(
+    (
+      "moonberry jam,hot,half-pints or pints,{rest}"
+        + "moon-berry jam,hot,half pints,{rest.replace(",7,", ",12,")}",
+      "two rows could answer the same question: "
+        + "t.csv line 2 (moonberry jam, hot pack, half-pints or pints, boiling water, "
+        + "0 ft to 1000 ft) and "
+        + "t.csv line 3 (moon-berry jam, hot pack, half pints, boiling water, 0 ft to 1000 ft)",
+    ),
+    (
+      "moonberry jam,hot,half pint or half-pint,{rest}",
+      `t.csv line 2: jar is "half pint or half-pint", `
+        + "but a list can't have a comma, or an empty or repeated choice",
+    ),
+    ("moonberry jam,hot,-,{rest}", `t.csv line 2: jar is "-", but must be a name`),
+  )
+
+  with_tool(() => {
+    write_file("t.csv", canner_header_line + rows)
+    expect run_command("check t.csv") == failure(3, "table rejected: {reason}")
+  })
+}
+
+test "no jar gets the time of another that has the same digits" with scenarios {
+  (listed, asked) =
+    each(("1.5 L", "15 L"), ("15 L", "1,5 L"), (".5 L", "5 L"), ("11/2 pint", "1 1/2 pint"))
+
+  with_tool(() => {
+    write_file("t.csv", one_row_table("85", "none").replace("pint", listed))
+    expect run_command("lookup t.csv {pint_at_sea_level.replace("pint", "'{asked}'")}") == failure(
+      1,
+      "refused: the jar \"{asked}\" isn't listed for starroot, raw pack (listed: {listed})",
+    )
+  })
+}

@@ -3,8 +3,18 @@
 import ./table_file { canner_header_line, header_line }
 
 // There are few of each, so that rows and questions often meet.
-type Product = moonberry | starroot
-type Jar = pint | quart
+type Spelling = Int where 0 <= it <= 2
+
+table Product | spellings: [Str; 3] {
+  moonberry   | ["moonberry", "Moon-berry", "moon berry."]
+  starroot    | ["star's root", "stars-root", "Star\u{2019}sroot"]
+}
+
+// Only a decimal point tells these apart.
+table Jar | spellings: [Str; 3] {
+  small   | ["1.5 L", "1.5l", "1.5-L."]
+  large   | ["15 L", "15l", "15-L."]
+}
 
 table Kind | cell: Str {
   water    | "boiling water"
@@ -32,6 +42,7 @@ data Line {
   kinds: Kinds,
   bottom: End?,
   top: End?,
+  spelling: Spelling,
 }
 
 // A question, apart from its altitude.
@@ -77,8 +88,8 @@ fn tables_of(lines: [Line]) -> List<TableFile> {
   for index, line in lines {
     n = index + 2
     packs = line.packs().map(pack => pack.name).join(" or ")
-    jars = line.jars().map(jar => jar.name).join(" or ")
-    start = "{line.product},{packs},{jars}"
+    jars = line.jars().map(jar => jar.spellings[line.spelling]).join(" or ")
+    start = "{line.product.spellings[line.spelling]},{packs},{jars}"
     band = "{end_text(line.bottom, "above")},{end_text(line.top, "below")}"
     end = "{band},{n},{line.pressure(n)},made up {n}"
     kinds = kinds_in(line.kinds).filter_map(kind => kind?.cell).join(" or ")
@@ -124,6 +135,15 @@ fn Line.first_clash(self, earlier: [Line]) -> Int? {
   none
 }
 
+// Returns the jar as it's written on the first line that lists it for the product and pack.
+fn first_spelling(lines: [Line], wanted: Case) -> Text? {
+  first = try lines.first_where(
+    line => line.cases().any(case => Case { ..case, kind: wanted.kind } == wanted)
+  )
+
+  Text(wanted.jar.spellings[first.spelling])
+}
+
 fn model_answer(lines: [Line], asked: Case, step: Int) -> Text {
   for index, line in lines {
     if line.has_step(step) and line.cases().has(asked) {
@@ -137,9 +157,9 @@ fn model_answer(lines: [Line], asked: Case, step: Int) -> Text {
   if cases.is_empty() { return "no product" }
   cases.retain(case => case.pack == asked.pack)
   if cases.is_empty() { return "no pack" }
-  jars = Jar.all.filter(jar => cases.any(case => case.jar == jar))
+  jars = Jar.all.filter_map(jar => first_spelling(lines, Case { ..asked, jar }))
   cases.retain(case => case.jar == asked.jar)
-  if cases.is_empty() { return "no jar, only {jars.map(jar => jar.name)}" }
+  if cases.is_empty() { return "no jar, only {jars}" }
   if cases.has(asked) {
     return "no altitude, in {cases.count(case => case == asked)} bands"
   }
@@ -164,7 +184,7 @@ fn real_answer(loaded: Schedule, question: Question) -> Text {
   "{found.minutes} min, {pressure}, {found.source}, {found.location}"
 }
 
-fn expect_answers_of(lines: [Line]) {
+fn expect_answers_of(lines: [Line], typed: Spelling) {
   loaded = load(tables_of(lines))
   expect loaded.rows.size == lines.size
 
@@ -174,9 +194,9 @@ fn expect_answers_of(lines: [Line]) {
       expected = model_answer(lines, case, step)
       for in_meters in [false, true] {
         question = Question {
-          product: Name(case.product.name),
+          product: Name(case.product.spellings[typed]),
           pack: case.pack,
-          jar: Name(case.jar.name),
+          jar: Name(case.jar.spellings[typed]),
           canner: case.kind.map(kind => Canner.read(kind.cell) else panic("not a canner")),
           altitude: Altitude.read(height_text(step, in_meters)) else panic("not an altitude"),
         }
@@ -187,7 +207,7 @@ fn expect_answers_of(lines: [Line]) {
   }
 }
 
-test "loading and lookups match the model" (proposed: List<Line>) {
+test "loading and lookups match the model" (proposed: List<Line>, typed: Spelling) {
   // Each line is tried at the end of those that have loaded so far.
   var kept = List<Line>()
   for line in proposed {
@@ -201,7 +221,7 @@ test "loading and lookups match the model" (proposed: List<Line>) {
     }
   }
 
-  expect_answers_of(kept)
+  expect_answers_of(kept, typed)
 }
 
 fn conflict_in(files: [TableFile]) -> Text? {
