@@ -25,6 +25,27 @@ pub fn strip(text: Str) -> Text {
   kept
 }
 
+// `strip` leaves a comma only inside a number. This makes "1,000" into "1000", and "1,5" and
+// "0,750" into "1.5" and "0.750", so that two ways to write one number can't hide a conflict.
+pub fn settle_commas(take stripped: Text) -> Text {
+  if not stripped.has(',') { return stripped }
+
+  var settled = Text(), before: Str = ""
+  for at, part in stripped.split(',').list() {
+    if at > 0 and not groups_thousands(before, part) { settled.push('.') }
+    settled.add(part)
+    before = part
+  }
+
+  settled
+}
+
+fn groups_thousands(before_comma: Str, after_comma: Str) -> Bool {
+  (_, whole) = unicode.split_suffix_where(before_comma, unicode.is_digit)
+  (group, _) = unicode.split_prefix_where(after_comma, unicode.is_digit)
+  whole != "" and whole != "0" and group.char_count() == 3
+}
+
 // A run of marks.
 type Gap = empty | lone_period | lone_comma | ends_in_period | ends_in_comma | other
 

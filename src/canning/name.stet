@@ -10,7 +10,8 @@ import ./marks
 pub type Name { pub readonly written: Text, pub readonly key: Text }
 
 pub fn Name.new(text: Str) -> Name {
-  Name { written: single_spaced(text), key: unicode.name_key(marks.strip(text)) }
+  key = unicode.name_key(marks.settle_commas(marks.strip(text)))
+  Name { written: single_spaced(text), key }
 }
 
 // Returns text without its case, extra spaces and ignorable characters. This is how to compare text

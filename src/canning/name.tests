@@ -18,13 +18,20 @@ const families: List<List<Text>> = [
   ["(tall), 12 oz", "(tall),12 oz", "(tall) 12 oz"],
   ["1½ pint", "1 ½ pint", "1-½ pint"],
   // Marks never make one number into another.
-  ["1.5 L", "1.5L", "1.5-l.", "1\u{200b}.\u{ad}5 L"],
-  ["1,5 L"],
+  ["1.5 L", "1.5L", "1.5-l.", "1\u{200b}.\u{ad}5 L", "1,5 L"],
   ["15 L", "1\u{200b}5 L"],
   ["1 5 L", "1-5 L", "1, 5 L", "1. 5 L", "1'5 L"],
   ["1 .5 L", "1-.5 L"],
-  [".5 L", " .5L"],
-  [",5 L", " ,5L"],
+  [".5 L", " .5L", ",5 L", " ,5L"],
+  ["1,000 mL", "1000 mL"],
+  ["1.000 mL"],
+  ["1 000 mL", "1, 000 mL"],
+  ["1,000,000.5 mL", "1000000,5 mL"],
+  ["1,25 L", "1.25 L"],
+  ["1,2500 L", "1.2500 L"],
+  ["0,750 L", "0.750 L"],
+  [",750 L", ".750 L"],
+  ["750 L"],
   ["5 L", "5. L", ". 5 L"],
   ["jar .5 L", "jar, .5 L", "jar-.5L"],
   ["jar 5 L", "jar. 5 L"],
@@ -60,6 +67,7 @@ table Piece        | typed: Str | printed: Str | meaning: Str {
   zero             | "0"        | "0"          | "0"
   one              | "1"        | "1"          | "1"
   squared          | "\u{b2}"   | "\u{b2}"     | "\u{b2}"
+  three_digits     | "500"      | "500"        | "500"
   two              | "2"        | "2"          | "2"
   point            | "."        | "."          | "."
   comma            | ","        | ","          | ","
@@ -93,7 +101,20 @@ fn meaning_of(pieces: [Piece]) -> List<Text> {
     was_in_number = is_in_number
   }
 
-  parts
+  parts.map(part => without_commas(part))
+}
+
+fn without_commas(number: Str) -> Text {
+  groups = number.split_in(ascii_set(".,")).list()
+  var plain = Text(groups[0]), at = groups[0].size
+  for index in 1..groups.size {
+    is_thousands =
+      number[at] == ',' and groups[index].size == 3 and groups[index - 1] is not "" | "0"
+    plain += if is_thousands { groups[index] } else { ".{groups[index]}" }
+    at += 1 + groups[index].size
+  }
+
+  plain
 }
 
 fn is_ignored(c: Char) -> Bool { c is ' ' | '-' | '.' | ',' | '\'' }
