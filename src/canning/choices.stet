@@ -24,7 +24,11 @@ pub fn are_clear(choices: [Text], kind: Kind) -> Bool {
   if choices.size == 1 { return true }
 
   var seen = Set<Text>()
-  for choice in choices {
+  for at, choice in choices {
+    invariant every key: Text {
+      seen.has(key) == any i in 0..at { format.key_of(choices[i], kind) == key }
+    }
+
     key = if kind is :names { Name(choice).key } else { folded(choice) }
     if key.is_empty() or choice.has(',') or not seen.add(key) { return false }
   }

@@ -172,7 +172,7 @@ pub spec fn is_clear_list(listed: [Text], kind: choices.Kind) -> Bool {
   }
 }
 
-spec fn key_of(choice: Str, kind: choices.Kind) -> Text {
+pub spec fn key_of(choice: Str, kind: choices.Kind) -> Text {
   if kind is :names { Name(choice).key } else { folded(choice) }
 }
 
