@@ -1,6 +1,8 @@
 // A set of rows in which no two can answer the same question.
 import ./canner { Canner }
+import ./name { Name }
 import ./refusal { Refusal }
+import ./respelling { Respelling }
 import ./row { Pack, Question, Row }
 
 pub type Schedule { pub readonly rows: List<Row> }
@@ -63,6 +65,57 @@ pub fn Schedule.look_up(self, question: Question) -> Row fails Refusal {
 pub proof fn at_most_one_row_answers(schedule: Schedule, question: Question, i: Int, j: Int) {
   require 0 <= i < j < schedule.rows.size
   claim not (schedule.rows[i].answers(question) and schedule.rows[j].answers(question))
+}
+
+// However I space or punctuate the words of my product or my jar, I get the same row, or none.
+pub proof fn respelling_gets_the_same_row(
+  schedule: Schedule,
+  asked: Question,
+  change: Respelling,
+  a: Str,
+  b: Str,
+) {
+  require change.turns(a, b)
+  claim get_the_same_row(
+    schedule,
+    Question { ..asked, product: Name(a) },
+    Question { ..asked, product: Name(b) },
+  )
+
+  claim get_the_same_row(
+    schedule,
+    Question { ..asked, jar: Name(a) },
+    Question { ..asked, jar: Name(b) },
+  )
+
+  respelling.keeps_the_key(change, a, b)
+}
+
+spec fn get_the_same_row(schedule: Schedule, first: Question, second: Question) -> Bool {
+  if schedule.look_up(first) returns row {
+    schedule.look_up(second) returns other and other == row
+  } else {
+    schedule.look_up(second) fails
+  }
+}
+
+// Nor does doing that to a row's product, or to one of its jars, hide a conflict.
+pub proof fn respelling_hides_no_conflict(
+  row: Row,
+  other: Row,
+  change: Respelling,
+  a: Str,
+  b: Str,
+  at: Int,
+) {
+  require change.turns(a, b), row.conflicts_with(other)
+  claim if row.product == Name(a) { Row { ..row, product: Name(b) }.conflicts_with(other) }
+  claim if 0 <= at < row.jars.size and row.jars[at] == Name(a) {
+    jars = row.jars[..at] + [Name(b)] + row.jars[at + 1..]
+    Row { ..row, jars }.conflicts_with(other)
+  }
+
+  respelling.keeps_the_key(change, a, b)
 }
 
 // One combination of a row's choices. Only rows that share one need their bands compared.

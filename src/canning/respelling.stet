@@ -1,0 +1,100 @@
+// What it means to space or punctuate a name's words another way, and the proof that it's still the
+// same name. None of this is built.
+import unicode
+import ./marks { Gap, stripped, widened }
+import ./name { Name }
+
+// One run of spaces and punctuation in a name is changed to another, and either may be empty. A
+// name that's changed in several places is respelled several times.
+pub spec data Respelling {
+  start: List<Char>,
+  old_run: List<Char>,
+  new_run: List<Char>,
+  end: List<Char>,
+}
+
+pub spec fn Respelling.turns(self, a: Str, b: Str) -> Bool {
+  a.char_list() == @start + @old_run + @end
+    and b.char_list() == @start + @new_run + @end
+    and @allows(@old_run)
+    and @allows(@new_run)
+}
+
+// Any run will do, unless a digit follows it. Then it has to follow a word, and not end in a period
+// that could be a decimal point, as it can't be in "No.2".
+spec fn Respelling.allows(self, run: [Char]) -> Bool {
+  if not is_run(run) { return false }
+  next = @end.first() else return true
+  if not counts(next) { return false }
+  if not unicode.is_digit(next) { return true }
+  last = @start.last() else return false
+  counts(last)
+    and not unicode.is_digit(last)
+    and (run.last() != '.' or (run.size == 1 and unicode.is_letter(last)))
+}
+
+spec fn is_run(run: [Char]) -> Bool {
+  every c in run {
+    is_space_or_punctuation(c) and not unicode.is_default_ignorable(c)
+  }
+}
+
+spec fn counts(c: Char) -> Bool {
+  not is_space_or_punctuation(c) and not unicode.is_default_ignorable(c)
+}
+
+spec fn is_space_or_punctuation(c: Char) -> Bool {
+  c.is_space() or c == '-' or c == '.' or c == ',' or c == '\'' or c == '‘' or c == '’'
+}
+
+pub proof fn keeps_the_key(change: Respelling, a: Str, b: Str) {
+  require change.turns(a, b)
+  claim Name(a).key == Name(b).key
+
+  strips_alike(change, none, :empty)
+  prove marks.strip(a) == marks.strip(b)
+}
+
+proof fn strips_alike(change: Respelling, last: Char?, gap: Gap) {
+  decreases change.start.size
+  require change.allows(change.old_run), change.allows(change.new_run)
+  claim stripped(change.start + change.old_run + change.end, last, gap)
+    == stripped(change.start + change.new_run + change.end, last, gap)
+
+  if change.start.first() is some(c) {
+    rest = Respelling { ..change, start: change.start[1..] }
+    prove (change.start + change.old_run + change.end)[1..] == rest.start + rest.old_run + rest.end
+    prove (change.start + change.new_run + change.end)[1..] == rest.start + rest.new_run + rest.end
+    if rest.start.size == 0 and counts(c) {
+      run_widens_the_gap(change.old_run, change.end, c, :empty)
+      run_widens_the_gap(change.new_run, change.end, c, :empty)
+    } else if unicode.is_default_ignorable(c) {
+      strips_alike(rest, last, gap)
+    } else if counts(c) {
+      strips_alike(rest, c, :empty)
+    } else {
+      strips_alike(rest, last, widened(gap, c))
+    }
+  } else {
+    run_widens_the_gap(change.old_run, change.end, last, gap)
+    run_widens_the_gap(change.new_run, change.end, last, gap)
+  }
+}
+
+spec fn gap_after(run: [Char], gap: Gap) -> Gap {
+  claim if result is :lone_period | :ends_in_period and run.size > 0 { run.last() == '.' }
+  claim if result is :empty { run.size == 0 }
+
+  mark = run.first() else return gap
+  gap_after(run[1..], widened(gap, mark))
+}
+
+proof fn run_widens_the_gap(run: [Char], end: [Char], last: Char?, gap: Gap) {
+  require is_run(run)
+  claim stripped(run + end, last, gap) == stripped(end, last, gap_after(run, gap))
+
+  if run.first() is some(mark) {
+    prove (run + end)[1..] == run[1..] + end
+    run_widens_the_gap(run[1..], end, last, widened(gap, mark))
+  }
+}
