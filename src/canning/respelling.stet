@@ -52,7 +52,6 @@ pub proof fn keeps_the_key(change: Respelling, a: Str, b: Str) {
   claim Name(a).key == Name(b).key
 
   strips_alike(change, none, :empty)
-  prove marks.strip(a) == marks.strip(b)
 }
 
 proof fn strips_alike(change: Respelling, last: Char?, gap: Gap) {
@@ -93,8 +92,5 @@ proof fn run_widens_the_gap(run: [Char], end: [Char], last: Char?, gap: Gap) {
   require is_run(run)
   claim stripped(run + end, last, gap) == stripped(end, last, gap_after(run, gap))
 
-  if run.first() is some(mark) {
-    prove (run + end)[1..] == run[1..] + end
-    run_widens_the_gap(run[1..], end, last, widened(gap, mark))
-  }
+  if run.first() is some(mark) { run_widens_the_gap(run[1..], end, last, widened(gap, mark)) }
 }
