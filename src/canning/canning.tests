@@ -135,9 +135,11 @@ fn Line.first_clash(self, earlier: [Line]) -> Int? {
   none
 }
 
-// Returns the jar as it's written on the first line that lists it for the product and pack.
+// Returns the jar as it's written on the first line that lists it for the product and pack. The
+// table that names no canner is loaded first.
 fn first_spelling(lines: [Line], wanted: Case) -> Text? {
-  first = try lines.first_where(
+  loaded = lines.sorted_by(line => line.kinds is not :unnamed)
+  first = try loaded.first_where(
     line => line.cases().any(case => Case { ..case, kind: wanted.kind } == wanted)
   )
 
