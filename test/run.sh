@@ -63,3 +63,23 @@ wide_row 50000 >> wide.csv
 expect_exit 3 check wide.csv
 expect_text err 'wide.csv line 2 ('
 expect_text err 'wide.csv line 3 ('
+
+# A product of 200,000 punctuated words, and a jar whose number has 200,000 commas.
+long_row() {
+  awk -v word="$1" -v group="$2" 'BEGIN {
+    printf "\""
+    for (w = 0; w < 200000; w++) printf "%s", word
+    printf "\",raw,\"1"
+    for (g = 0; g < 200000; g++) printf "%s", group
+    print " mL\",0 ft,1000 ft,41,none,made up"
+  }'
+}
+
+head -n 1 large.csv > long.csv
+long_row 'Moon-berry, ' ',000' >> long.csv
+expect_exit 0 check long.csv
+
+long_row 'moonberry' '000' >> long.csv
+expect_exit 3 check long.csv
+expect_text err 'long.csv line 2 ('
+expect_text err 'long.csv line 3 ('
