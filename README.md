@@ -45,7 +45,7 @@ starroot,raw or hot,pint or quart,weighted gauge,0 ft,3000 ft,41,14 lb,MADE UP
 
 | Column | What it holds |
 |-|-|
-| product, jar | A name. Case and extra spaces don't matter, but `pint` isn't `pints`, and `1 L` isn't `1000 mL`. |
+| product, jar | A name. Case, spacing and some punctuation don't matter, as Names says below. |
 | pack | `raw` or `hot`. |
 | canner | `boiling water`, `dial gauge` or `weighted gauge`. Case and extra spaces don't matter. |
 | altitude_from | `1000 ft`, which includes 1000 ft, `above 1000 ft`, which doesn't, or `no limit`. |
@@ -59,11 +59,24 @@ starroot,raw or hot,pint or quart,weighted gauge,0 ft,3000 ft,41,14 lb,MADE UP
   can't be misread.
 - If two rows could answer the same question, nothing loads, and both rows are named. So `0 ft` to
   `1000 ft` can't be followed by a band from `1000 ft`. Write `above 1000 ft`.
-- Spell a name the same way in every row. A curly and a straight apostrophe make different names,
-  and so do the Turkish `İ` and `i`, or `I` and `ı`. Rows with different names never conflict.
 - Gaps are allowed, and an altitude in one is refused. If a band ends at `1000 ft` and the next
   starts at `1001 ft`, then 305 m (1000.66 ft) gets no answer.
 - A row that names no canner never conflicts with one that does.
+
+### Names
+In a product or a jar, whether in a table or a question, these don't matter: case, spaces, hyphens
+(`-`), periods, commas and apostrophes, straight or curly. So `Half-pint`, `half pint` and `halfpint`
+are one jar, and so are `12 oz.` and `12oz`. A name with nothing else in it, such as `-`, is blank.
+Names print as they were written.
+
+- **Those marks do count where they make another number.** `1.5 L` isn't `15 L`, `.5 L` isn't `5 L`,
+  and `1 1/2 pint` is `1-1/2 pint` but not `11/2 pint`.
+- A period straight after a letter isn't a decimal point, so `No.2` is `No. 2`.
+- A comma inside a number groups thousands if exactly three digits follow it, so `1,000 mL` is
+  `1000 mL`. Otherwise, or after a lone `0`, it's a decimal point, so `1,5 L` is `1.5 L`.
+- Everything else counts. `pint` isn't `pints`, `1 L` isn't `1000 mL`, `beans, snap` isn't
+  `snap beans`, and the Turkish `İ` and `ı` aren't `i` and `I`. Rows with different names never
+  conflict, so use the same words in every row.
 
 ### Several choices in a cell
 A pack, jar or canner cell may list choices parted by the word `or`, in any case, as in `raw or hot`
@@ -73,7 +86,8 @@ they share even one at some altitude. It's still counted and shown as one row.
 - **Each choice stands alone. `12 or 16 oz` lists the jars `12` and `16 oz`, and not `12 oz`.**
   Write `12 oz or 16 oz`, and `dial gauge or weighted gauge`.
 - A list rejects the table if a choice is empty or repeated, or if it holds a comma, as
-  `4 oz, pint or quart` does. The pressure rule applies to every canner in a list.
+  `4 oz, pint or quart` does. `half pint or half-pint` repeats a choice. The pressure rule applies
+  to every canner in a list.
 - A product or a source is never split. Nor is a question, so the jar `pint or quart` is refused.
 
 ## The library
@@ -122,6 +136,10 @@ the proofs go by is written out in src/canning/format.stet.
 - An answer for a gauge always has a pressure, and one for boiling water never does.
 - A row with choices answers a question, or conflicts with another row, just when one of its
   combinations would as a row of its own.
+- Adding, dropping or changing spaces and punctuation in a product or a jar never changes which row
+  a question gets, and doing it in a row never hides a conflict. Just before a digit, that's proved
+  only for marks that follow a letter or a sign and don't end in a period, and for the period in
+  `No.2`. It isn't proved next to an invisible character.
 - If no line lists your case, you're refused, and the part that's blamed is the first of product,
   pack, jar, canner and altitude that the rows don't list. A refusal of the jar lists each jar for
   your product and pack once. A refusal of the canner lists each canner for your product, pack and
@@ -135,9 +153,11 @@ the proofs go by is written out in src/canning/format.stet.
 
 The proofs rely on the claims of Stet's own libraries, such as how CSV is split into cells and how a
 decimal is read. They stop at these, which are only tested:
-- Which spellings count as the same name, and how extra spaces are dropped from a name, a source or
-  the end of a band. The claims use the same two functions as the code, `Name.new` and
-  `single_spaced`. Times and pressures pass through neither.
+- The rest of which spellings count as the same name: case, accents, invisible characters, the other
+  marks before a digit, and that different words or numbers, such as `1.5` and `15`, stay different.
+  Also which names and sources are blank, and how extra spaces are dropped from a name, a source or
+  the end of a band. The claims use the same functions as the code, `Name.new`, `folded` and
+  `single_spaced`. Times and pressures pass through none of them.
 - Where a cell is split into choices. The claims use the code's `choices.split` too.
 - Line numbers, which fault a rejected table is blamed for, and which pair is named if several
   conflict.
@@ -148,8 +168,8 @@ decimal is read. They stop at these, which are only tested:
 - The label on the sample data.
 
 The tests compare the whole library with an independent model on generated tables, try generated
-names, lists, times, pressures and blank lines, and run the built command on 200,000 rows and on
-rows of 50,000 jars.
+names, lists, times, pressures and blank lines, and run the built command on 200,000 rows, on
+rows of 50,000 jars and on names of 200,000 words.
 
 Loading two million rows takes about 3 seconds and 1.3 GB. Bands for the same product, pack, jar
 and canner are compared in pairs, so 10,000 of those take 0.3 seconds, and 100,000 take about a
