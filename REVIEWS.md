@@ -1,0 +1,61 @@
+# Reviews
+
+## 2027-01-06, at 3a94d60
+Two bugs, both in names that hold a number. Nothing else that I tried gave a wrong answer, apart
+from the cases under "For the owner to decide".
+
+### What I tried
+- 9,000 lookups through the built command on 3,000 generated pairs of tables, against a model of my
+  own. They had respelled names, choices, canners, and band edges in both units. All agreed.
+- About 70 names and pairs of names by hand: numbers, fractions, blank names, look-alike marks, and
+  names that resemble a list.
+- Tables with a byte-order mark, odd line endings, stray quotes, a second header or a cut-off cell,
+  one file given twice or through a link, and the largest altitudes and times.
+- Two million rows (2.7 s), 10,000 bands for one jar (0.3 s, or 3 s with 12 combinations a row), and
+  names with a million marks (under 0.1 s).
+- README's library example, as written.
+
+### Bugs
+**1. A space between thousands hides a conflict, so the spelling picks the time.** With this t.csv:
+
+```csv
+product,pack,jar,altitude_from,altitude_to,minutes,pressure,source
+jam,hot,1 000 mL,0 ft,1000 ft,85,none,MADE UP
+jam,hot,1000 mL,0 ft,1000 ft,5,none,MADE UP
+```
+
+- Right answer: `check t.csv` exits with 3 and names lines 2 and 3. Spaces don't matter in a jar and
+  never hide a conflict (the ticket, and rules 11 and 12 of NOTES.md). README excepts only marks
+  that "make another number", and `1 000` is the standard metric way to write 1000.
+- What it did: it printed `2 rows, with no conflicts`. Then `lookup t.csv --product jam --pack hot
+  --altitude 0ft` gave 85 minutes with `--jar "1 000 mL"`, and 5 minutes with `--jar "1000 mL"`.
+- With line 2 alone, `1000 mL` and `1,000 mL` are refused. A no-break space, a narrow one and the
+  apostrophe in `1'000 mL` hide the conflict too. `1 000 mL or 1000 mL` loads, though it repeats a
+  choice.
+- name.tests expects `1 000 mL` to differ, and the last closing note mentions it. But neither
+  README.md nor NOTES.md gave it as a rule, and the owner hasn't agreed to it.
+
+**2. Periods between a word and a number can hide a conflict.** This is much less likely to be met.
+Use the same table, with the jars `pint 16 oz` and `pint...16 oz`.
+
+- Right answer: a conflict, by the same rules. Nobody would read the second jar as 0.16 oz.
+- What it did: both rows loaded, and the two spellings got 85 and 5 minutes. Rows for `No 2` and
+  `No..2` load together too, as do `pint (tall). 16 oz` and `pint (tall).16 oz`.
+
+### For the owner to decide
+Each of these could fairly be wanted, but could also give someone the wrong time.
+
+1. **One size can get another's time.** A question for `jar 5 L` is answered by a row for
+   `jar ,5 L`, and `jar (5 L)` by one for `jar (,5 L)`, though `,5 L` by itself isn't `5 L`. NOTES.md
+   doesn't mention that. The two cases that it does ask about happen as it says: a row for `jar.5 L`
+   answers `jar 5 L`, and one for `1,500 L` answers `1500 L`. Should such names be rejected?
+2. **A space after a comma counts between two numbers.** Rows for `No. 2, 20 oz` and `No.2,20oz`
+   load together, and each spelling gets its own time. So do `Weck 742, 580 mL` and
+   `Weck 742,580 mL`. That follows README's rule for commas, but not the ticket's "must hold".
+3. **Other spellings of what may be one jar load together in the same way:** `No. 2` and `No .2`,
+   `1000 mL` and `1.000 mL`, `0.5 L` and `.5 L`, and `half-pint` with a plain hyphen and with the
+   look-alike U+2010 or U+2011, which text pasted from a PDF may have. Should these, and those in 2,
+   conflict even if they don't answer each other's questions?
+4. **Punctuating the word `or` hides a conflict.** A row for `pint-or-quart` loads beside one for
+   `pint`, where `pint or quart` doesn't. The ticket asks for that. What's new is that the question
+   `pint or quart`, which README says is refused, is now answered by a row for `pint,or quart`.
