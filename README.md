@@ -119,6 +119,11 @@ both rows. `look_up` fails with a `Refusal`, whose `mismatch` is `:product`, `:p
 ## What's proved, and what's tested
 These are proved for every input, from the text of your tables to the answer. The table format that
 the proofs go by is written out in src/canning/format.stet.
+
+**Which spellings count as one product or jar is only partly proved.** If two spellings are taken
+for different names, as `1 000 mL` and `1000 mL` are today, both rows load and each gives its own
+time. So write a number the same way in every row.
+
 - Every line of every table, apart from the header and blank lines, becomes one row, in order. Its
   time, pressure, packs, canners and altitudes are those in its cells. A number that's too large to
   hold counts as unclear.
@@ -136,10 +141,12 @@ the proofs go by is written out in src/canning/format.stet.
 - An answer for a gauge always has a pressure, and one for boiling water never does.
 - A row with choices answers a question, or conflicts with another row, just when one of its
   combinations would as a row of its own.
-- Adding, dropping or changing spaces and punctuation in a product or a jar never changes which row
-  a question gets, and doing it in a row never hides a conflict. Just before a digit, that's proved
-  only for marks that follow a letter or a sign and don't end in a period, and for the period in
-  `No.2`. It isn't proved next to an invisible character.
+- However you space or punctuate the words of one product or one jar, you get the same row, and
+  doing so in a row never hides a conflict. That's proved for the marks listed under Names, except:
+  - between two digits, as in `1 000 mL` or `No. 2, 20 oz`
+  - before a number that starts the name, as in `'12' oz`
+  - a period just before a digit, as in `No .2`, though `No.2`, straight after a letter, is proved
+  - next to an invisible character
 - If no line lists your case, you're refused, and the part that's blamed is the first of product,
   pack, jar, canner and altitude that the rows don't list. A refusal of the jar lists each jar for
   your product and pack once. A refusal of the canner lists each canner for your product, pack and
@@ -148,17 +155,18 @@ the proofs go by is written out in src/canning/format.stet.
 - `load` and `look_up` always end and never panic, unless memory runs out.
 - A name, or a row's file and line, never prints with a control character in it.
 - The command gives the library every file that you name, and `lookup` asks it your question. An
-  answer has four lines, which hold the row's time, its pressure if it has one, and its source. If
-  you named a canner, one more gives it after the pressure. No line holds a control character.
+  answer prints the row's time, its pressure if it has one, any canner that you named, and its
+  source. No line of it holds a control character.
 
 The proofs rely on the claims of Stet's own libraries, such as how CSV is split into cells and how a
 decimal is read. They stop at these, which are only tested:
-- The rest of which spellings count as the same name: case, accents, invisible characters, the other
-  marks before a digit, and that different words or numbers, such as `1.5` and `15`, stay different.
-  Also which names and sources are blank, and how extra spaces are dropped from a name, a source or
-  the end of a band. The claims use the same functions as the code, `Name.new`, `folded` and
-  `single_spaced`. Times and pressures pass through none of them.
-- Where a cell is split into choices. The claims use the code's `choices.split` too.
+- That case, how an accent was typed and invisible characters don't matter in a name, and how the
+  marks in the exceptions above are read.
+- That different words or numbers, such as `1.5` and `15`, are never taken for the same name.
+- Which names and sources are blank, and how extra spaces are dropped from a name, a source or the
+  end of a band.
+- Where a cell is split into choices. Punctuation does matter there: `pint-or-quart` is one jar, so
+  it doesn't conflict with `pint`.
 - Line numbers, which fault a rejected table is blamed for, and which pair is named if several
   conflict.
 - How a pressure's digits and unit are written, how a row, a count, a refusal or a rejection is
@@ -166,6 +174,9 @@ decimal is read. They stop at these, which are only tested:
 - Splitting the command line into options, the exit codes, and that the command fails only when the
   command line, a file or the library does.
 - The label on the sample data.
+
+For the first four, the claims share `Name.new`, `folded`, `single_spaced` and `choices.split` with
+the code. Times and pressures pass through none of those.
 
 The tests compare the whole library with an independent model on generated tables, try generated
 names, lists, times, pressures and blank lines, and run the built command on 200,000 rows, on
