@@ -14,6 +14,8 @@ from the cases under "For the owner to decide".
 - Two million rows (2.7 s), 10,000 bands for one jar (0.3 s, or 3 s with 12 combinations a row), and
   names with a million marks (under 0.1 s).
 - README's library example, as written.
+- On a second pass, the pairs of names below again, 36 more pairs by hand, and 1,000 generated
+  respellings in several scripts. That found more examples, but no new bug.
 
 ### Bugs
 **1. A space between thousands hides a conflict, so the spelling picks the time.** With this t.csv:
@@ -40,7 +42,8 @@ Use the same table, with the jars `pint 16 oz` and `pint...16 oz`.
 
 - Right answer: a conflict, by the same rules. Nobody would read the second jar as 0.16 oz.
 - What it did: both rows loaded, and the two spellings got 85 and 5 minutes. Rows for `No 2` and
-  `No..2` load together too, as do `pint (tall). 16 oz` and `pint (tall).16 oz`.
+  `No..2` load together too, as do `pint (tall). 16 oz` and `pint (tall).16 oz`, and `N° 2` and
+  `N°.2` with a degree sign.
 
 ### For the owner to decide
 Each of these could fairly be wanted, but could also give someone the wrong time.
@@ -59,3 +62,6 @@ Each of these could fairly be wanted, but could also give someone the wrong time
 4. **Punctuating the word `or` hides a conflict.** A row for `pint-or-quart` loads beside one for
    `pint`, where `pint or quart` doesn't. The ticket asks for that. What's new is that the question
    `pint or quart`, which README says is refused, is now answered by a row for `pint,or quart`.
+5. **An invisible character between digits joins them.** A row for `1 1/2 pint`, with a soft hyphen
+   or U+2064 (invisible plus) in place of its first space, answers `11/2 pint`. With a zero-width
+   space there, it loads beside `1 1/2 pint`. Should such a name be rejected?
