@@ -120,9 +120,10 @@ both rows. `look_up` fails with a `Refusal`, whose `mismatch` is `:product`, `:p
 These are proved for every input, from the text of your tables to the answer. The table format that
 the proofs go by is written out in src/canning/format.stet.
 
-**Which spellings count as one product or jar is only partly proved.** If two spellings are taken
-for different names, as `1 000 mL` and `1000 mL` are today, both rows load and each gives its own
-time. So write a number the same way in every row.
+**Which spellings count as one product or jar is only partly proved.** If one jar is taken for two,
+as `1 000 mL` and `1000 mL` are today, both rows load and each gives its own time. If two jars are
+taken for one, as `jar ,5 L` and `jar 5 L` are, one gets the other's time. So write a number, and
+any punctuation before it, the same way in every row and question, and write `0.5`, not `.5` or `,5`.
 
 - Every line of every table, apart from the header and blank lines, becomes one row, in order. Its
   time, pressure, packs, canners and altitudes are those in its cells. A number that's too large to
