@@ -65,3 +65,62 @@ Each of these could fairly be wanted, but could also give someone the wrong time
 5. **An invisible character between digits joins them.** A row for `1 1/2 pint`, with a soft hyphen
    or U+2064 (invisible plus) in place of its first space, answers `11/2 pint`. With a zero-width
    space there, it loads beside `1 1/2 pint`. Should such a name be rejected?
+
+## 2027-01-06, a second review, at 6ce85b5
+I looked where the review above didn't, and found one more bug, which few users could meet. The code
+hasn't changed since, so that review's bugs and questions still stand.
+
+### What I tried
+- About 100 command lines, with odd, negative and huge altitudes, options that were empty, repeated
+  or shortened, and control characters or invalid bytes in questions and file names.
+- About 4,000 generated tables with known answers, to check line numbers in answers, rejections and
+  conflicts, and every printed time, pressure, band and source. They had blank lines, quotes and
+  mixed LF and CRLF. All agreed. A table whose lines end in CR alone is rejected, and says why.
+- One table cut at every byte, and with each of eight stray characters put in at every byte. None of
+  the 2,115 gave another time or pressure.
+- Tables from a pipe, in UTF-16 or Windows-1252, and replaced again and again during 300 lookups.
+  Output that was full, closed or slowly read. A 14 MB conflict message still names its second row.
+- 3,000 lookups against the build from before the ticket (1f8f9e2), varying lists and the cells that
+  aren't names. The output and exit codes were the same.
+- Each of 15,316 characters that has another case or a decomposed form, in those spellings. They all
+  match, apart from `ı`, as README says, and 68 signs such as `≠` when a period and a digit follow,
+  which no real name is likely to have. Also about 60 more pairs of names by hand.
+- The library copied into another project, with no tables, tables of the same name or in either
+  order, rows built by hand, and 10,000 lookups in 10,000 rows (0.6 s).
+- 20,000 files (0.2 s), a million jars in a row (1 s), 200,000 Cyrillic rows (0.8 s), and 400,000
+  accents on one letter (0.1 s).
+
+### Bugs
+**3. A comma after another script's zero changes the number, and hides a conflict.** With this t.csv,
+whose jars have full-width digits and a plain comma or period:
+
+```csv
+product,pack,jar,altitude_from,altitude_to,minutes,pressure,source
+jam,hot,"０,７５０ L",0 ft,1000 ft,85,none,MADE UP
+jam,hot,０.７５０ L,0 ft,1000 ft,5,none,MADE UP
+```
+
+- Right answer: `check t.csv` exits with 3 and names lines 2 and 3, as it does for `0,750 L` and
+  `0.750 L`. README says that a comma after a lone zero is a decimal point, and these digits count
+  as digits elsewhere: `０,７５ L` does conflict with `０.７５ L`. See also rules 12 and 13 of NOTES.md.
+- What it did: it printed `2 rows, with no conflicts`. Then `lookup t.csv --product jam --pack hot
+  --altitude 0ft` gave 85 minutes with `--jar "０,７５０ L"`, and 5 minutes with `--jar "０.７５０ L"`.
+  Line 2 also answers `０７５０ L`, which is a thousand times as large.
+- The same two rows load together in Arabic, Persian and Devanagari digits, whose zeros are U+0660,
+  U+06F0 and U+0966.
+
+### For the owner to decide
+These follow from the tickets, but could give someone the wrong time.
+
+6. **Roman numerals run together.** A row for `peas size I-II` answers a question for
+   `peas size III`, and rows for both are rejected as a conflict. `peas size 1-2` doesn't answer
+   `peas size 12`. Should rule 13, that no number turns into another, cover Roman numerals, or say
+   that it's only about digits?
+7. **A row that's commented out with `--` or `'` still answers.** The line
+   `-- jam,hot,pint,0 ft,1000 ft,5,none,MADE UP` gives 5 minutes for `jam`. With `#` or `//`, it loads
+   as another product and `jam` is refused, so a user could think that tables have comments. Should
+   README say that they don't?
+8. **A missed space or a bracket beside `or` hides a conflict.** This is case 4, in forms that are
+   easier to type by accident. `12 oz.or 16 oz.` loads beside `16 oz`, where `12 oz. or 16 oz.`
+   conflicts with it, and `pint (or 500 mL)` is one jar. Should a jar with punctuation against the
+   word `or` be rejected as unclear?
