@@ -456,3 +456,48 @@ test "no jar gets the time of another that has the same digits" with scenarios {
     )
   })
 }
+
+// Writes t.csv, with a row for each jar. The rows differ in nothing else but their times.
+fn write_jars(jars: [Str]) {
+  var text = copy header_line
+  for at, jar in jars {
+    text += "starroot,raw,\"{jar}\",0 ft,1 ft,{85 - at},none,made up\n"
+  }
+
+  write_file("t.csv", text)
+}
+
+fn look_up_jar(jar: Str) -> CommandResult {
+  run_command("lookup t.csv {pint_at_sea_level.replace("pint", "\"{jar}\"")}")
+}
+
+fn unlisted_jar(jar: Str, listed: Str) -> CommandResult {
+  failure(1, "refused: the jar \"{jar}\" isn't listed for starroot, raw pack (listed: {listed})")
+}
+
+fn unclear_jar(line: Int, cell: Str, reason: Str) -> CommandResult {
+  failure(3, "table rejected: t.csv line {line}: jar is \"{cell}\", but {reason}")
+}
+
+test "a period or comma that may be a decimal point never loads or gets a time" with scenarios {
+  (clear, unclear) = each(
+    ("jar 5 L", "jar ,5 L"),
+    ("pint 16 oz", "pint...16 oz"),
+    ("0.5 L", ".5 L"),
+    ("No.2", "No .2"),
+    ("No.2", "no,2"),
+  )
+
+  reason = "a period or comma straight before a digit is unclear: "
+    + `write "0.5" for a decimal, or else put a space after it, as in "No. 2"`
+  with_tool(() => {
+    write_jars([unclear])
+    expect look_up_jar(clear) == unclear_jar(2, unclear, reason)
+
+    write_jars([clear, unclear])
+    expect run_command("check t.csv") == unclear_jar(3, unclear, reason)
+
+    write_jars([clear])
+    expect look_up_jar(unclear) == unlisted_jar(unclear, clear)
+  })
+}
