@@ -7,6 +7,7 @@ import ./band { Band }
 import ./canner { Canner }
 import ./canning { TableFile }
 import ./choices
+import ./clarity
 import ./name { Name, folded, single_spaced }
 import ./row { Pack, Pressure, Row }
 
@@ -128,7 +129,7 @@ pub spec fn is_safe(cell: Str) -> Bool {
 
 pub spec fn is_name(name: Name, cell: Str) -> Bool {
   opaque
-  is_safe(cell) and name == Name(cell) and name.key != ""
+  is_safe(cell) and clarity.is_clear(cell) and name == Name(cell) and name.key != ""
 }
 
 pub spec fn are_packs(packs: [Pack], cell: Str) -> Bool {

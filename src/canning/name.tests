@@ -13,16 +13,14 @@ const families: List<List<Text>> = [
   ["half pint", "half-pint", "halfpint", "Half - Pint", "-half, pi nt."],
   ["farmer's", "farmer\u{2019}s", "farmer\u{2018}s", "farmers", "farmers'"],
   ["12 oz.", "12oz", "12-oz", "12. o.z.", "'12' oz", "- 12 oz"],
-  ["No. 2 can", "no 2 can", "No.2 can", "no2can", "no-2-can", "no,2 can"],
+  ["No. 2 can", "no 2 can", "No.2 can", "no2can", "no-2-can", "no, 2 can"],
   ["caf\u{e9}.2", "cafe\u{301}.2", "caf\u{e9} 2"],
-  ["(tall), 12 oz", "(tall),12 oz", "(tall) 12 oz"],
+  ["(tall), 12 oz", "(tall)12 oz", "(tall) 12 oz"],
   ["1½ pint", "1 ½ pint", "1-½ pint"],
   // Marks never make one number into another.
   ["1.5 L", "1.5L", "1.5-l.", "1\u{200b}.\u{ad}5 L", "1,5 L"],
   ["15 L", "1\u{200b}5 L"],
   ["1 5 L", "1-5 L", "1, 5 L", "1. 5 L", "1'5 L"],
-  ["1 .5 L", "1-.5 L"],
-  [".5 L", " .5L", ",5 L", " ,5L"],
   ["1,000 mL", "1000 mL"],
   ["1.000 mL"],
   ["1 000 mL", "1, 000 mL"],
@@ -30,17 +28,38 @@ const families: List<List<Text>> = [
   ["1,25 L", "1.25 L"],
   ["1,2500 L", "1.2500 L"],
   ["0,750 L", "0.750 L"],
-  [",750 L", ".750 L"],
   ["750 L"],
   ["5 L", "5. L", ". 5 L"],
-  ["jar .5 L", "jar, .5 L", "jar-.5L"],
-  ["jar 5 L", "jar. 5 L"],
-  ["jar (.5 L)"],
+  ["jar 5 L", "jar. 5 L", "jar.5 L"],
   ["jar (5 L)"],
   ["1 1/2 pint", "1-1/2 pint", "1 - 1 / 2 pint"],
   ["11/2 pint"],
   ["\u{661}.\u{665} L"],
   ["\u{661}\u{665} L"],
+  // These are unclear, so they have no more of a key than a blank name has.
+  [
+    "",
+    ".5 L",
+    " .5L",
+    ",5 L",
+    " ,5L",
+    ",750 L",
+    ".750 L",
+    "1 .5 L",
+    "1-.5 L",
+    "1..5 L",
+    "jar .5 L",
+    "jar, .5 L",
+    "jar-.5L",
+    "jar (.5 L)",
+    "no,2 can",
+    "(tall),12 oz",
+    "N\u{b0}.2",
+    "\u{2260}.2",
+    "=\u{338}.2",
+    "jar \u{200b}.\u{ad}5 L",
+    ".\u{665} L",
+  ],
 ]
 
 test "spaces and punctuation don't make another name, unless they make another number" {
@@ -86,11 +105,12 @@ fn tidy(text: Str) -> Text { text.split(' ').filter(word => word != "").join(" "
 
 fn name_of(pieces: [Piece]) -> Name { Name(pieces.map(piece => piece.typed).join("")) }
 
-// Reads a name as a list of its letters, its signs and its whole numbers.
+// Reads a name as a list of its letters, its signs and its whole numbers. An unclear one has none.
 fn meaning_of(pieces: [Piece]) -> List<Text> {
   chars = tidy(pieces.map(piece => piece.meaning).join("")).char_list()
   var parts = List<Text>(), was_in_number = false
   for at, c in chars {
+    if is_unclear(chars, at) { return [] }
     is_in_number = c.is_digit() or is_point(chars, at)
     if is_in_number and was_in_number {
       parts[parts.size - 1].push_char(c)
@@ -108,8 +128,7 @@ fn without_commas(number: Str) -> Text {
   groups = number.split_in(ascii_set(".,")).list()
   var plain = Text(groups[0]), at = groups[0].size
   for index in 1..groups.size {
-    is_thousands =
-      number[at] == ',' and groups[index].size == 3 and groups[index - 1] is not "" | "0"
+    is_thousands = number[at] == ',' and groups[index].size == 3 and groups[index - 1] != "0"
     plain += if is_thousands { groups[index] } else { ".{groups[index]}" }
     at += 1 + groups[index].size
   }
@@ -120,12 +139,12 @@ fn without_commas(number: Str) -> Text {
 fn is_ignored(c: Char) -> Bool { c is ' ' | '-' | '.' | ',' | '\'' }
 
 fn is_point(chars: [Char], at: Int) -> Bool {
-  if chars.get(at + 1) is not some('0'..='9') { return false }
-  match chars[at] {
-    '.' => chars.get(at - 1) is not some('e' | '\u{e9}' | 's')
-    ',' => chars.get(at - 1) is some('0'..='9') or chars[..at].all(c => is_ignored(c))
-    else => false
-  }
+  at > 0 and chars[at - 1..] is ['0'..='9', '.' | ',', '0'..='9', ..]
+}
+
+fn is_unclear(chars: [Char], at: Int) -> Bool {
+  if chars[at..] is not ['.' | ',', '0'..='9', ..] or is_point(chars, at) { return false }
+  chars[at] == ',' or chars.get(at - 1) is not some('e' | '\u{e9}' | 's')
 }
 
 test "names that differ in one piece match just when they mean the same" (
@@ -137,6 +156,7 @@ test "names that differ in one piece match just when they mean the same" (
   spellings = middles.map(middle => start + middle + end)
   names = spellings.map(pieces => (name_of(pieces).key, meaning_of(pieces)))
   for a in names {
+    expect a.0.is_empty() == a.1.is_empty()
     for b in names { expect (a.0 == b.0) == (a.1 == b.1) }
   }
 }

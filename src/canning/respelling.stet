@@ -1,11 +1,12 @@
 // What it means to space or punctuate a name's words another way, and the proof that it's still the
 // same name. None of this is built.
 import unicode
+import ./clarity { is_clear, is_digit_at, is_point_at, is_space_or_punctuation, visible }
 import ./marks { Gap, stripped, widened }
 import ./name { Name }
 
-// One run of spaces and punctuation in a name is changed to another, and either may be empty. A
-// name that's changed in several places is respelled several times.
+// One whole run of spaces and punctuation in a name is changed to another, and either may be empty.
+// A name that's changed in several places is respelled several times.
 pub spec data Respelling {
   start: List<Char>,
   old_run: List<Char>,
@@ -13,38 +14,31 @@ pub spec data Respelling {
   end: List<Char>,
 }
 
+// Both spellings are clear, and either may have invisible characters anywhere.
 pub spec fn Respelling.turns(self, a: Str, b: Str) -> Bool {
-  a.char_list() == @start + @old_run + @end
-    and b.char_list() == @start + @new_run + @end
+  visible(a.char_list()) == @start + @old_run + @end
+    and visible(b.char_list()) == @start + @new_run + @end
+    and is_clear(a)
+    and is_clear(b)
     and @allows(@old_run)
     and @allows(@new_run)
 }
 
-// Any run will do, unless a digit follows it. Then it has to follow a word, and not end in a period
-// that could be a decimal point, as it can't be in "No.2".
+// Any run will do, except that between two digits it has to part two numbers.
 spec fn Respelling.allows(self, run: [Char]) -> Bool {
-  if not is_run(run) { return false }
-  next = @end.first() else return true
-  if not counts(next) { return false }
-  if not unicode.is_digit(next) { return true }
-  last = @start.last() else return false
-  counts(last)
-    and not unicode.is_digit(last)
-    and (run.last() != '.' or (run.size == 1 and unicode.is_letter(last)))
+  is_between_digits = is_digit_at(@start, @start.size - 1) and is_digit_at(@end, 0)
+  is_run(run)
+    and not (@start.last() is some(last) and is_space_or_punctuation(last))
+    and not (@end.first() is some(next) and is_space_or_punctuation(next))
+    and not (is_between_digits and joins_digits(run))
 }
 
 spec fn is_run(run: [Char]) -> Bool {
-  every c in run {
-    is_space_or_punctuation(c) and not unicode.is_default_ignorable(c)
-  }
+  every c in run { is_space_or_punctuation(c) }
 }
 
-spec fn counts(c: Char) -> Bool {
-  not is_space_or_punctuation(c) and not unicode.is_default_ignorable(c)
-}
-
-spec fn is_space_or_punctuation(c: Char) -> Bool {
-  c.is_space() or c == '-' or c == '.' or c == ',' or c == '\'' or c == '‘' or c == '’'
+spec fn joins_digits(run: [Char]) -> Bool {
+  run.size == 0 or (run.size == 1 and is_point_at(run, 0))
 }
 
 pub proof fn keeps_the_key(change: Respelling, a: Str, b: Str) {
@@ -64,12 +58,12 @@ proof fn strips_alike(change: Respelling, last: Char?, gap: Gap) {
     rest = Respelling { ..change, start: change.start[1..] }
     prove (change.start + change.old_run + change.end)[1..] == rest.start + rest.old_run + rest.end
     prove (change.start + change.new_run + change.end)[1..] == rest.start + rest.new_run + rest.end
-    if rest.start.size == 0 and counts(c) {
+    if rest.start.size == 0 and not unicode.is_default_ignorable(c) {
       run_widens_the_gap(change.old_run, change.end, c, :empty)
       run_widens_the_gap(change.new_run, change.end, c, :empty)
     } else if unicode.is_default_ignorable(c) {
       strips_alike(rest, last, gap)
-    } else if counts(c) {
+    } else if not is_space_or_punctuation(c) {
       strips_alike(rest, c, :empty)
     } else {
       strips_alike(rest, last, widened(gap, c))

@@ -1,5 +1,6 @@
 // A set of rows in which no two can answer the same question.
 import ./canner { Canner }
+import ./clarity
 import ./name { Name }
 import ./refusal { Refusal }
 import ./respelling { Respelling }
@@ -65,6 +66,20 @@ pub fn Schedule.look_up(self, question: Question) -> Row fails Refusal {
 pub proof fn at_most_one_row_answers(schedule: Schedule, question: Question, i: Int, j: Int) {
   require 0 <= i < j < schedule.rows.size
   claim not (schedule.rows[i].answers(question) and schedule.rows[j].answers(question))
+}
+
+// An unclear product or jar is refused as an unlisted one is, however the rows were made.
+pub proof fn an_unclear_name_gets_no_time(schedule: Schedule, asked: Question, text: Str) {
+  require not clarity.is_clear(text)
+  claim schedule.look_up(Question { ..asked, product: Name(text) }) fails Refusal {
+    mismatch: :product,
+    ..,
+  }
+
+  claim schedule.look_up(Question { ..asked, jar: Name(text) }) fails Refusal {
+    mismatch: :product | :pack | :jar(_),
+    ..,
+  }
 }
 
 // However I space or punctuate the words of my product or my jar, I get the same row, or none.

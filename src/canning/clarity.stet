@@ -1,0 +1,42 @@
+// Which products and jars are clear. These are README.md's rules, written for claims to use. None
+// of this is built, and it shares nothing with the code that's proved against it.
+import unicode
+
+pub spec fn is_clear(name: Str) -> Bool {
+  chars = visible(name.char_list())
+  every at in 0..chars.size { not follows_stray_point(chars, at) }
+}
+
+pub spec fn visible(chars: [Char]) -> [Char] {
+  chars.filter(c => not unicode.is_default_ignorable(c))
+}
+
+// The digit at `at` has a period or comma straight before it, which isn't straight after a digit,
+// and isn't a period straight after a letter.
+pub spec fn follows_stray_point(chars: [Char], at: Int) -> Bool {
+  is_digit_at(chars, at)
+    and is_point_at(chars, at - 1)
+    and not is_digit_at(chars, at - 2)
+    and not (chars.get(at - 1) == '.' and is_letter_at(chars, at - 2))
+}
+
+pub spec fn is_digit_at(chars: [Char], at: Int) -> Bool {
+  0 <= at < chars.size and unicode.is_digit(chars[at])
+}
+
+pub spec fn is_point_at(chars: [Char], at: Int) -> Bool {
+  0 <= at < chars.size and (chars[at] == '.' or chars[at] == ',')
+}
+
+// An accent that's typed by itself is part of the letter before it, if there is one.
+pub spec fn is_letter_at(chars: [Char], at: Int) -> Bool {
+  decreases at + 1
+
+  if not (0 <= at < chars.size) { return false }
+  is_accent = unicode.category(chars[at]) is :nonspacing_mark | :spacing_mark | :enclosing_mark
+  unicode.is_letter(chars[at]) or (is_accent and is_letter_at(chars, at - 1))
+}
+
+pub spec fn is_space_or_punctuation(c: Char) -> Bool {
+  c.is_space() or c == '-' or c == '.' or c == ',' or c == '\'' or c == '‘' or c == '’'
+}
