@@ -1,13 +1,7 @@
 # Notes
 
 ## Open questions
-- The ticket has spaces and punctuation not matter in a name. Taken to the letter, that gives a
-  `1.5 L` jar the time for `15 L`, `.5 L` that for `5 L`, and `1 1/2 pint` that for `11/2 pint`,
-  against rule 1. So marks still count where they make another number (rule 13). Is that right?
-- Two spellings can be read either way. A period straight after a letter ends an abbreviation, so
-  `No.2` is `No. 2`, but then `jar.5 L` is `jar 5 L`. A comma before exactly three digits groups
-  thousands, so `1,000 mL` is `1000 mL`, but then `1,500 L` isn't `1.5 L` or `1.500 L`. Should
-  either be rejected instead?
+None.
 
 ## Rules that must always hold
 1. Any time and pressure that I'm given come unchanged from one row, which lists my product, my
@@ -23,9 +17,12 @@
 9. An answer for a gauge always has a pressure, and one for boiling water never does.
 10. A row with choices answers and conflicts exactly as its combinations would, written one to a
     row.
-11. However I space or punctuate the words of a product or a jar, I get the same row.
-12. Spacing or punctuating a name's words another way in one row never hides a conflict.
-13. Ignoring spaces and punctuation never turns one number in a name into another.
+11. However I space or punctuate the words of a product or a jar, so long as it stays clear, I get
+    the same row.
+12. Nor does doing that in a row ever hide a conflict.
+13. Ignoring spaces and punctuation never turns one number in a name into another, within the limits
+    that README.md gives.
+14. An unclear product or jar never loads, and never gets a time.
 
 ## Other rules
 - Two rows conflict even if they give the same time and pressure, and even if they're in different
@@ -39,7 +36,9 @@
   a whole row. A table with only its header loads, and answers nothing.
 - Names also match regardless of how an accent was typed, and of the invisible characters that
   Unicode calls ignorable, such as a zero-width space or a soft hyphen.
-- Those invisible characters don't hide the word `or` either. A choice is empty if it has nothing
+- An accent that's typed by itself is part of the letter before it, so a period may follow it. On
+  anything but a letter it isn't one, so `≠.5` is unclear however it's typed.
+- Invisible characters don't hide the word `or` either. A choice is empty if it has nothing
   else. A jar is also empty if it's only punctuation, and repeated if it matches another as a name
   does, so `pint or -` and `half pint or Half-pint` are rejected.
 - The curly apostrophes are `‘` and `’`. The only hyphen is `-`, so a dash such as `–` counts.

@@ -69,14 +69,21 @@ In a product or a jar, whether in a table or a question, these don't matter: cas
 are one jar, and so are `12 oz.` and `12oz`. A name with nothing else in it, such as `-`, is blank.
 Names print as they were written.
 
-- **Those marks do count where they make another number.** `1.5 L` isn't `15 L`, `.5 L` isn't `5 L`,
-  and `1 1/2 pint` is `1-1/2 pint` but not `11/2 pint`.
+- **Those marks do count where they make another number.** `1.5 L` isn't `15 L`, and `1 1/2 pint`
+  is `1-1/2 pint` but not `11/2 pint`.
 - A period straight after a letter isn't a decimal point, so `No.2` is `No. 2`.
 - A comma inside a number groups thousands if exactly three digits follow it, so `1,000 mL` is
   `1000 mL`. Otherwise, or after a lone `0`, it's a decimal point, so `1,5 L` is `1.5 L`.
 - Everything else counts. `pint` isn't `pints`, `1 L` isn't `1000 mL`, `beans, snap` isn't
   `snap beans`, and the Turkish `İ` and `ı` aren't `i` and `I`. Rows with different names never
   conflict, so use the same words in every row.
+
+An unclear name rejects the table, and a question that has one is refused as an unlisted product or
+jar is. Invisible characters are passed over in judging what's unclear:
+
+- **A period or comma straight before a digit,** unless it comes straight after a digit, or is a
+  period straight after a letter. So `.5 L`, `jar ,5 L`, `pint...16 oz`, `No .2` and `no,2` are
+  unclear. Write `0.5 L` or `No. 2`.
 
 ### Several choices in a cell
 A pack, jar or canner cell may list choices parted by the word `or`, in any case, as in `raw or hot`
@@ -110,7 +117,8 @@ fn main() {
 ```
 
 A `Question` that leaves out `canner` names none. A `Row` has its choices in `packs`, `jars` and
-`canners`, and `canners` is empty if it names none.
+`canners`, and `canners` is empty if it names none. A `Name` that's blank or unclear has an empty
+`key`, and building a `Row` with one by hand panics.
 
 `load` fails with an `InvalidTable`, which has a location and a problem, or a `Conflict`, which has
 both rows. `look_up` fails with a `Refusal`, whose `mismatch` is `:product`, `:pack`, `:jar`,

@@ -446,7 +446,7 @@ test "punctuation hides no conflict, repeated jar or blank one from check" with 
 
 test "no jar gets the time of another that has the same digits" with scenarios {
   (listed, asked) =
-    each(("1.5 L", "15 L"), ("15 L", "1,5 L"), (".5 L", "5 L"), ("11/2 pint", "1 1/2 pint"))
+    each(("1.5 L", "15 L"), ("15 L", "1,5 L"), ("0.5 L", "5 L"), ("11/2 pint", "1 1/2 pint"))
 
   with_tool(() => {
     write_file("t.csv", one_row_table("85", "none").replace("pint", listed))

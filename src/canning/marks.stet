@@ -1,19 +1,61 @@
 // The spaces and punctuation that don't matter in a name, unless they're part of a number.
 import unicode
+import ./clarity { follows_stray_point, is_digit_at, is_letter_at, visible }
 
 fn is_mark(c: Char) -> Bool {
   c.is_space() or c is '-' | '.' | ',' | '\'' | '\u{2018}' | '\u{2019}'
 }
 
-// Drops the marks and Unicode's ignorable characters, but keeps each number what it was. Otherwise
-// a "1.5 L" jar would be given the time for "15 L", and "1 1/2 pint" that for "11/2 pint".
+fn is_accent(c: Char) -> Bool {
+  unicode.category(c) is :nonspacing_mark | :spacing_mark | :enclosing_mark
+}
+
+// A way of writing a name that could be read as either of two sizes.
+pub type Doubt =
+  | stray_point  // ",5 L" or "pint...16 oz"
+
+// Returns the first thing that makes a product or a jar unclear.
+pub fn doubt_in(text: Str) -> Doubt? {
+  spec chars = visible(text.char_list())
+  claim (result is none) == clarity.is_clear(text)
+
+  var is_after_digit = false, is_after_letter = false, is_stray = false
+  spec var at = 0
+  for c in text.chars {
+    invariant 0 <= at <= chars.size and chars[at..] == visible(_rest.char_list())
+    invariant every i in 0..at { not follows_stray_point(chars, i) }
+    invariant is_after_digit == is_digit_at(chars, at - 1)
+    invariant is_after_letter == is_letter_at(chars, at - 1)
+    invariant is_stray
+      == (clarity.is_point_at(chars, at - 1)
+        and not is_digit_at(chars, at - 2)
+        and not (chars.get(at - 1) == '.' and is_letter_at(chars, at - 2)))
+
+    if unicode.is_default_ignorable(c) { continue }
+    prove chars[at] == c
+    is_digit = unicode.is_digit(c)
+    prove (is_digit and is_stray) == follows_stray_point(chars, at)
+    if is_digit and is_stray { return :stray_point }
+
+    is_stray = not is_after_digit and (c == ',' or (c == '.' and not is_after_letter))
+    is_after_digit = is_digit
+    is_after_letter = unicode.is_letter(c) or (is_after_letter and is_accent(c))
+    spec at += 1
+  }
+
+  none
+}
+
+// Drops the marks and Unicode's ignorable characters from a clear name, but keeps each number what
+// it was. Otherwise a "1.5 L" jar would be given the time for "15 L", and "1 1/2 pint" that for
+// "11/2 pint".
 pub fn strip(text: Str) -> Text {
-  spec whole = stripped(text.char_list(), none, :empty)
+  spec whole = stripped(visible(text.char_list()), false, :empty)
   claim result.bytes == whole
 
-  var kept = Text(), last: Char? = none, gap = Gap.empty
+  var kept = Text(), is_after_digit = false, gap = Gap.empty
   for c in text.chars {
-    invariant kept.bytes + stripped(_rest.char_list(), last, gap) == whole
+    invariant kept.bytes + stripped(visible(_rest.char_list()), is_after_digit, gap) == whole
 
     if unicode.is_default_ignorable(c) { continue }
     if is_mark(c) {
@@ -21,25 +63,25 @@ pub fn strip(text: Str) -> Text {
       continue
     }
 
-    if unicode.is_digit(c) { kept.add(kept_before_digit(side_of(last), gap)) }
+    is_digit = unicode.is_digit(c)
+    if is_after_digit and is_digit { kept.add(gap.between_digits) }
     kept.push_char(c)
-    last = c
+    is_after_digit = is_digit
     gap = :empty
   }
 
   kept
 }
 
-// What `strip` has yet to add, when these characters are left.
-pub spec fn stripped(chars: [Char], last: Char?, gap: Gap) -> [u8] {
+// What `strip` has yet to add, when these visible characters are left.
+pub spec fn stripped(chars: [Char], is_after_digit: Bool, gap: Gap) -> [u8] {
   c = chars.first() else return []
-  if unicode.is_default_ignorable(c) { return stripped(chars[1..], last, gap) }
-  if is_mark(c) { return stripped(chars[1..], last, widened(gap, c)) }
-  joint = if unicode.is_digit(c) { kept_before_digit(side_of(last), gap) } else { "" }
-  joint.bytes + "{c}".bytes + stripped(chars[1..], c, :empty)
+  if is_mark(c) { return stripped(chars[1..], is_after_digit, widened(gap, c)) }
+  joint = if is_after_digit and unicode.is_digit(c) { gap.between_digits } else { "" }
+  joint.bytes + "{c}".bytes + stripped(chars[1..], unicode.is_digit(c), :empty)
 }
 
-// `strip` leaves a comma only inside a number. This makes "1,000" into "1000", and "1,5" and
+// `strip` leaves a comma only between digits. This makes "1,000" into "1000", and "1,5" and
 // "0,750" into "1.5" and "0.750", so that two ways to write one number can't hide a conflict.
 pub fn settle_commas(take text: Text) -> Text {
   if not text.has(',') { return text }
@@ -57,40 +99,19 @@ pub fn settle_commas(take text: Text) -> Text {
 fn groups_thousands(before_comma: Str, after_comma: Str) -> Bool {
   (_, whole) = unicode.split_suffix_where(before_comma, unicode.is_digit)
   (group, _) = unicode.split_prefix_where(after_comma, unicode.is_digit)
-  whole != "" and whole != "0" and group.char_count() == 3
+  whole != "0" and group.char_count() == 3
 }
 
-// A run of marks.
-pub type Gap = empty | lone_period | lone_comma | ends_in_period | ends_in_comma | other
+// A run of marks, and what's kept of it between two digits.
+pub table Gap | between_digits: Str {
+  empty       | ""
+  lone_period | "."  // 1.5
+  lone_comma  | ","  // 1,5
+  other       | " "  // 1 1/2 or 1-1/2
+}
 
 pub table widened(gap: Gap, mark: Char) -> Gap {
   :empty | '.' => :lone_period
   :empty | ',' => :lone_comma
-  _      | '.' => :ends_in_period
-  _      | ',' => :ends_in_comma
   _      | _   => :other
-}
-
-// What comes before a gap.
-type Side = start | digit | letter | sign
-
-fn side_of(last: Char?) -> Side {
-  c = last else return :start
-  if unicode.is_digit(c) { return :digit }
-
-  // An accent that's typed by itself belongs to the letter before it.
-  is_accent = unicode.category(c) is :nonspacing_mark | :spacing_mark | :enclosing_mark
-  if unicode.is_letter(c) or is_accent { :letter } else { :sign }
-}
-
-// What's left of a gap that a digit follows.
-table kept_before_digit(side: Side, gap: Gap) -> Str {
-  :digit  | :lone_period                    => "."   // 1.5
-  :digit  | :lone_comma                     => ","   // 1,5
-  :digit  | :ends_in_period                 => " ."  // 2 .5
-  :digit  | :ends_in_comma or :other        => " "   // 1 1/2 or 1-1/2
-  :letter | :lone_period                    => ""    // No.2
-  _       | :lone_period or :ends_in_period => "."   // .5 or jar .5
-  :start  | :lone_comma or :ends_in_comma   => ","   // ,5
-  _       | _                               => ""
 }

@@ -6,12 +6,14 @@ import ./marks
 // Two names mean the same thing if their keys are equal. A key ignores case, how an accent was
 // typed and what `marks.strip` drops, so that none of those can hide a conflict between rows. It
 // ignores nothing else: "pint" isn't "pints", and "500 ml" isn't "0.5 l".
+// A name that's blank or unclear has an empty key, which no row may have.
 // Case follows Unicode's default rules, which don't pair the Turkish İ with i, or I with ı.
 pub type Name { pub readonly written: Text, pub readonly key: Text }
 
 pub fn Name.new(text: Str) -> Name {
-  key = unicode.name_key(marks.settle_commas(marks.strip(text)))
-  Name { written: single_spaced(text), key }
+  written = single_spaced(text)
+  if marks.doubt_in(text) is not none { return Name { written, key: "" } }
+  Name { written, key: unicode.name_key(marks.settle_commas(marks.strip(text))) }
 }
 
 // Returns text without its case, extra spaces and ignorable characters. This is how to compare text

@@ -45,46 +45,47 @@ pub proof fn keeps_the_key(change: Respelling, a: Str, b: Str) {
   require change.turns(a, b)
   claim Name(a).key == Name(b).key
 
-  strips_alike(change, none, :empty)
+  strips_alike(change, false, :empty)
 }
 
-proof fn strips_alike(change: Respelling, last: Char?, gap: Gap) {
+proof fn strips_alike(change: Respelling, is_after_digit: Bool, gap: Gap) {
   decreases change.start.size
   require change.allows(change.old_run), change.allows(change.new_run)
-  claim stripped(change.start + change.old_run + change.end, last, gap)
-    == stripped(change.start + change.new_run + change.end, last, gap)
+  require change.start.size > 0 or not is_after_digit
+  claim stripped(change.start + change.old_run + change.end, is_after_digit, gap)
+    == stripped(change.start + change.new_run + change.end, is_after_digit, gap)
 
   if change.start.first() is some(c) {
     rest = Respelling { ..change, start: change.start[1..] }
     prove (change.start + change.old_run + change.end)[1..] == rest.start + rest.old_run + rest.end
     prove (change.start + change.new_run + change.end)[1..] == rest.start + rest.new_run + rest.end
-    if rest.start.size == 0 and not unicode.is_default_ignorable(c) {
-      run_widens_the_gap(change.old_run, change.end, c, :empty)
-      run_widens_the_gap(change.new_run, change.end, c, :empty)
-    } else if unicode.is_default_ignorable(c) {
-      strips_alike(rest, last, gap)
-    } else if not is_space_or_punctuation(c) {
-      strips_alike(rest, c, :empty)
+    if rest.start.size == 0 {
+      run_widens_the_gap(change.old_run, change.end, unicode.is_digit(c), :empty)
+      run_widens_the_gap(change.new_run, change.end, unicode.is_digit(c), :empty)
+    } else if is_space_or_punctuation(c) {
+      strips_alike(rest, is_after_digit, widened(gap, c))
     } else {
-      strips_alike(rest, last, widened(gap, c))
+      strips_alike(rest, unicode.is_digit(c), :empty)
     }
   } else {
-    run_widens_the_gap(change.old_run, change.end, last, gap)
-    run_widens_the_gap(change.new_run, change.end, last, gap)
+    run_widens_the_gap(change.old_run, change.end, is_after_digit, gap)
+    run_widens_the_gap(change.new_run, change.end, is_after_digit, gap)
   }
 }
 
 spec fn gap_after(run: [Char], gap: Gap) -> Gap {
-  claim if result is :lone_period | :ends_in_period and run.size > 0 { run.last() == '.' }
-  claim if result is :empty { run.size == 0 }
+  claim if run.size > 0 and not (gap is :empty and joins_digits(run)) { result is :other }
 
   mark = run.first() else return gap
   gap_after(run[1..], widened(gap, mark))
 }
 
-proof fn run_widens_the_gap(run: [Char], end: [Char], last: Char?, gap: Gap) {
+proof fn run_widens_the_gap(run: [Char], end: [Char], is_after_digit: Bool, gap: Gap) {
   require is_run(run)
-  claim stripped(run + end, last, gap) == stripped(end, last, gap_after(run, gap))
+  claim stripped(run + end, is_after_digit, gap)
+    == stripped(end, is_after_digit, gap_after(run, gap))
 
-  if run.first() is some(mark) { run_widens_the_gap(run[1..], end, last, widened(gap, mark)) }
+  if run.first() is some(mark) {
+    run_widens_the_gap(run[1..], end, is_after_digit, widened(gap, mark))
+  }
 }

@@ -43,7 +43,10 @@ pub data Row {
   pressure: Pressure?,
   source: Text,  // who tested it, in the table's words
   location: Location,
-} where every canner in canners { canner.has_gauge == (pressure is not none) }
+}
+  where every canner in canners { canner.has_gauge == (pressure is not none) },
+    product.key != "",
+    every jar in jars { jar.key != "" }
 
 pub spec fn Row.lists_jar(self, jar: Name) -> Bool {
   any listed in @jars { listed.key == jar.key }
@@ -114,7 +117,7 @@ pub proof fn conflicts_as_its_combinations(row: Row, other: Row) {
 }
 
 spec fn Row.narrowed(self, pack: Pack, jar: Name, canner: Canner?) -> Row {
-  require @lists_canner(canner)
+  require @jars.has(jar), @lists_canner(canner)
 
   Row {
     ..self,

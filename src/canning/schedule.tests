@@ -248,3 +248,13 @@ test "a conflict names the row that its first combination to clash would meet" {
   second = row_for(3, [:weighted_gauge, :dial_gauge])
   expect Schedule([row_for(1, [:dial_gauge]), first, second]) fails Conflict { first, second }
 }
+
+test "an unclear name is refused as an unlisted one is" {
+  rows = [row_at(1, "peas 5", :raw, "jar 5 L", "0 ft", "1 ft")]
+  asked = Question { ..moonberry_in(:raw, "jar 5 L"), product: Name("peas 5") }
+  expect answer_from(rows, asked) == "10 min"
+  expect answer_from(rows, Question { ..asked, product: Name("peas ,5") })
+    == `the product "peas ,5" isn't listed`
+  expect answer_from(rows, Question { ..asked, jar: Name("jar ,5 L") })
+    == `the jar "jar ,5 L" isn't listed for peas 5, raw pack (listed: jar 5 L)`
+}

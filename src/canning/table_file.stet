@@ -6,6 +6,7 @@ import ./band { Band, Bottom, Top }
 import ./canner { Canner }
 import ./choices
 import ./format
+import ./marks { Doubt }
 import ./name { Name, folded, single_spaced }
 import ./row { Location, Minutes, Pack, Pressure, PressureUnit, Row }
 
@@ -34,6 +35,7 @@ pub type Problem =
   | wrong_cell_count(count: Int, expected: Int)
   | control_character(Column)
   | bad_cell(column: Column, text: Text)
+  | unclear_name(column: Column, text: Text, doubt: Doubt)
   | unclear_list(column: Column, text: Text)
   | empty_band(Band)
   | wrong_pressure(Canner)
@@ -160,6 +162,7 @@ fn read_row(cells: [Text], width: Int, location: Location) -> Row fails Problem 
     fail :wrong_pressure(canner)
   }
 
+  // allow(slow-guard): it looks once at each jar that was just read.
   Row { product, packs, jars, canners, band, minutes, pressure, source, location }
 }
 
@@ -167,10 +170,18 @@ fn read_row(cells: [Text], width: Int, location: Location) -> Row fails Problem 
 fn read_name(cell: Str, column: Column) -> Name fails Problem {
   claim every name: Name { (succeeds and result == name) == format.is_name(name, cell) }
 
-  read_cell(cell, column, text => {
-    found = Name(text)
-    if found.key.is_empty() { none } else { some(found) }
-  })
+  check_safe(cell, column)
+  found = Name(cell)
+  if found.key.is_empty() {
+    fail unclear_name_in(cell, column) else :bad_cell(column, found.written)
+  }
+
+  found
+}
+
+// A name has no key if it's blank or if it's unclear, and this tells the two apart.
+fn unclear_name_in(cell: Str, column: Column) -> Problem? {
+  :unclear_name(column, single_spaced(cell), try marks.doubt_in(cell))
 }
 
 fn read_packs(cell: Str) -> List<Pack> fails Problem {
@@ -202,7 +213,11 @@ fn read_choices(cell: Str, column: Column, kind: choices.Kind) -> List<Text> fai
 
   check_safe(cell, column)
   found = choices.split(cell)
-  if not choices.are_clear(found, kind) { fail :unclear_list(column, single_spaced(cell)) }
+  if not choices.are_clear(found, kind) {
+    if kind is :names and unclear_name_in(cell, column) is some(problem) { fail problem }
+    fail :unclear_list(column, single_spaced(cell))
+  }
+
   found
 }
 
@@ -292,6 +307,9 @@ pub InvalidTable is Shown {
       :wrong_cell_count(count, expected) => "a row must have {expected} cells, and this has {count}"
       :control_character(column) => "{column} has a line break or another control character"
       :bad_cell(column, text) => "{column} is \"{text}\", but must be {column.expected}"
+      :unclear_name(column, text, :stray_point) =>
+        "{column} is \"{text}\", but a period or comma straight before a digit is unclear: "
+          + `write "0.5" for a decimal, or else put a space after it, as in "No. 2"`
       :unclear_list(column, text) =>
         "{column} is \"{text}\", but a list can't have a comma, or an empty or repeated choice"
       :empty_band(band) => "the band {band} has no altitude in it"

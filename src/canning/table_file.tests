@@ -216,7 +216,24 @@ test "punctuation hides neither a repeated jar nor an empty one" {
 }
 
 test "jars whose numbers differ aren't repeated" {
-  expect row_with(:jar, "1.5 L or 15 L or .5 L or 5 L").jars.size == 4
+  expect row_with(:jar, "1.5 L or 15 L or 0.5 L or 5 L").jars.size == 4
+}
+
+test "an unclear product, jar or choice is blamed with its whole cell" {
+  (name, doubt) = each((".5 L", Doubt.stray_point), ("No .2", Doubt.stray_point))
+  (column, cell) = each(
+    (Column.product, "{name}"),
+    (Column.jar, "{name}"),
+    (Column.jar, "{name} or pint"),
+    (Column.jar, "pint or {name} or quart"),
+  )
+
+  expect read_rows("t", with_cell(column, cell)) fails InvalidTable {
+    location: Location { file: "t", line: 3 },
+    problem: :unclear_name(column, cell, doubt),
+  }
+
+  expect row_with(:source, cell).source == cell
 }
 
 test "a product or a jar of just spaces and punctuation is blank" {
