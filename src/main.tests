@@ -479,17 +479,8 @@ fn unclear_jar(line: Int, cell: Str, reason: Str) -> CommandResult {
   failure(3, "table rejected: t.csv line {line}: jar is \"{cell}\", but {reason}")
 }
 
-test "a period or comma that may be a decimal point never loads or gets a time" with scenarios {
-  (clear, unclear) = each(
-    ("jar 5 L", "jar ,5 L"),
-    ("pint 16 oz", "pint...16 oz"),
-    ("0.5 L", ".5 L"),
-    ("No.2", "No .2"),
-    ("No.2", "no,2"),
-  )
-
-  reason = "a period or comma straight before a digit is unclear: "
-    + `write "0.5" for a decimal, or else put a space after it, as in "No. 2"`
+// The unclear jar doesn't load, alone or beside the clear one, and doesn't get its time.
+fn expect_unclear(clear: Str, unclear: Str, reason: Str) {
   with_tool(() => {
     write_jars([unclear])
     expect look_up_jar(clear) == unclear_jar(2, unclear, reason)
@@ -500,4 +491,37 @@ test "a period or comma that may be a decimal point never loads or gets a time" 
     write_jars([clear])
     expect look_up_jar(unclear) == unlisted_jar(unclear, clear)
   })
+}
+
+test "a period or comma that may be a decimal point never loads or gets a time" with scenarios {
+  (clear, unclear) = each(
+    ("jar 5 L", "jar ,5 L"),
+    ("pint 16 oz", "pint...16 oz"),
+    ("0.5 L", ".5 L"),
+    ("No.2", "No .2"),
+    ("No.2", "no,2"),
+  )
+
+  expect_unclear(
+    clear,
+    unclear,
+    "a period or comma straight before a digit is unclear: "
+      + `write "0.5" for a decimal, or else put a space after it, as in "No. 2"`,
+  )
+}
+
+test "marks that may group thousands never load or get a time" with scenarios {
+  (clear, unclear) = each(
+    ("1000 mL", "1 000 mL"),
+    ("1,000 mL", "1'000 mL"),
+    ("500 mL", "1-500 mL"),
+    ("Weck 742 (580 mL)", "Weck 742, 580 mL"),
+  )
+
+  expect_unclear(
+    clear,
+    unclear,
+    "a space or punctuation between a digit and three more is unclear: "
+      + `write "1500" or "1,500" for one number, or "1 (500 mL)" for two`,
+  )
 }
