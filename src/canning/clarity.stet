@@ -4,7 +4,9 @@ import unicode
 
 pub spec fn is_clear(name: Str) -> Bool {
   chars = visible(name.char_list())
-  every at in 0..chars.size { not follows_stray_point(chars, at) }
+  every at in 0..chars.size {
+    not follows_stray_point(chars, at) and not starts_loose_group(chars, at)
+  }
 }
 
 pub spec fn visible(chars: [Char]) -> [Char] {
@@ -18,6 +20,37 @@ pub spec fn follows_stray_point(chars: [Char], at: Int) -> Bool {
     and is_point_at(chars, at - 1)
     and not is_digit_at(chars, at - 2)
     and not (chars.get(at - 1) == '.' and is_letter_at(chars, at - 2))
+}
+
+// A run of exactly three digits starts at `at`, and it's parted from an earlier digit.
+pub spec fn starts_loose_group(chars: [Char], at: Int) -> Bool {
+  is_parted_from_digit(chars, at)
+    and is_digit_at(chars, at)
+    and is_digit_at(chars, at + 1)
+    and is_digit_at(chars, at + 2)
+    and not is_digit_at(chars, at + 3)
+}
+
+// Marks lie between a digit and `at`, and they aren't a single period or a single comma.
+pub spec fn is_parted_from_digit(chars: [Char], at: Int) -> Bool {
+  is_mark_at(chars, at - 1)
+    and ends_in_number(chars, at)
+    and not (is_point_at(chars, at - 1) and is_digit_at(chars, at - 2))
+}
+
+// The last character before `end` that isn't a mark is a digit.
+pub spec fn ends_in_number(chars: [Char], end: Int) -> Bool {
+  decreases end
+
+  if is_mark_at(chars, end - 1) {
+    ends_in_number(chars, end - 1)
+  } else {
+    is_digit_at(chars, end - 1)
+  }
+}
+
+pub spec fn is_mark_at(chars: [Char], at: Int) -> Bool {
+  0 <= at < chars.size and is_space_or_punctuation(chars[at])
 }
 
 pub spec fn is_digit_at(chars: [Char], at: Int) -> Bool {

@@ -23,7 +23,9 @@ const families: List<List<Text>> = [
   ["1 5 L", "1-5 L", "1, 5 L", "1. 5 L", "1'5 L"],
   ["1,000 mL", "1000 mL"],
   ["1.000 mL"],
-  ["1 000 mL", "1, 000 mL"],
+  ["1 00 mL", "1, 00 mL"],
+  ["1 0000 mL", "1-000\u{200b}0 mL"],
+  ["Weck 742 (580 mL)", "weck742(580ml)"],
   ["1,000,000.5 mL", "1000000,5 mL"],
   ["1,25 L", "1.25 L"],
   ["1,2500 L", "1.2500 L"],
@@ -59,6 +61,13 @@ const families: List<List<Text>> = [
     "=\u{338}.2",
     "jar \u{200b}.\u{ad}5 L",
     ".\u{665} L",
+    "1 000 mL",
+    "1, 000 mL",
+    "1\u{202f}000",
+    "1 000.5 mL",
+    "1,000 000 mL",
+    "1\u{200b} 0\u{ad}00 mL",
+    "\u{661} \u{665}\u{660}\u{660} mL",
   ],
 ]
 
@@ -143,8 +152,36 @@ fn is_point(chars: [Char], at: Int) -> Bool {
 }
 
 fn is_unclear(chars: [Char], at: Int) -> Bool {
+  if chars[at].is_digit() {
+    (gap, rest) = split_run(chars[at + 1..], is_ignored)
+    (group, _) = split_run(rest, c => c.is_digit())
+    return group.size == 3 and gap is not [] | ['.'] | [',']
+  }
+
   if chars[at..] is not ['.' | ',', '0'..='9', ..] or is_point(chars, at) { return false }
   chars[at] == ',' or chars.get(at - 1) is not some('e' | '\u{e9}' | 's')
+}
+
+fn split_run(chars: [Char], belongs: fn(Char) -> Bool) -> ([Char], [Char]) {
+  size = chars.find_where(c => not belongs(c)) else chars.size
+  (chars[..size], chars[size..])
+}
+
+type Thousands = Int where it >= 1000
+
+// Whoever reads "1 500" as one number or as two, it mustn't load as a jar of its own.
+test "however a number's thousands are marked, it's that number or it's unclear" (
+  number: Thousands,
+  pieces: List<Piece>,
+) {
+  gap = pieces.filter(piece => piece.meaning.chars.all(is_ignored))
+  shown = gap.map(piece => piece.meaning).join("")
+  marked = number.with_commas().replace(",", gap.map(piece => piece.typed).join(""))
+  expect Name("{marked} mL").key == match shown {
+    "" | "," => "{number}ml"
+    "." => "{number.with_commas().replace(",", ".")}ml"
+    else => ""
+  }
 }
 
 test "names that differ in one piece match just when they mean the same" (
