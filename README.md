@@ -84,6 +84,9 @@ jar is. Invisible characters are passed over in judging what's unclear:
 - **A period or comma straight before a digit,** unless it comes straight after a digit, or is a
   period straight after a letter. So `.5 L`, `jar ,5 L`, `pint...16 oz`, `No .2` and `no,2` are
   unclear. Write `0.5 L` or `No. 2`.
+- **Marks between a digit and a run of exactly three digits,** unless they're a single period or a
+  single comma. So `1 000 mL`, `1'000 mL`, `1-500 mL` and `Weck 742, 580 mL` are unclear. Write
+  `1000 mL`, `1,000 mL` or `Weck 742 (580 mL)`.
 
 ### Several choices in a cell
 A pack, jar or canner cell may list choices parted by the word `or`, in any case, as in `raw or hot`

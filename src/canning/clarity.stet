@@ -49,8 +49,9 @@ pub spec fn ends_in_number(chars: [Char], end: Int) -> Bool {
   }
 }
 
+// No digit is a space or punctuation anyway, but the prover can't read that from Unicode's tables.
 pub spec fn is_mark_at(chars: [Char], at: Int) -> Bool {
-  0 <= at < chars.size and is_space_or_punctuation(chars[at])
+  0 <= at < chars.size and is_space_or_punctuation(chars[at]) and not is_digit_at(chars, at)
 }
 
 pub spec fn is_digit_at(chars: [Char], at: Int) -> Bool {

@@ -1,6 +1,9 @@
 // The spaces and punctuation that don't matter in a name, unless they're part of a number.
 import unicode
-import ./clarity { follows_stray_point, is_digit_at, is_letter_at, visible }
+import ./clarity {
+  follows_stray_point, is_digit_at, is_letter_at, is_mark_at, is_point_at, starts_loose_group,
+  visible,
+}
 
 fn is_mark(c: Char) -> Bool {
   c.is_space() or c is '-' | '.' | ',' | '\'' | '\u{2018}' | '\u{2019}'
@@ -13,11 +16,21 @@ fn is_accent(c: Char) -> Bool {
 // A way of writing a name that could be read as either of two sizes.
 pub type Doubt =
   | stray_point  // ",5 L" or "pint...16 oz"
+  | loose_group  // "1 500 mL" or "1'000 mL"
 
-// Returns the first thing that makes a product or a jar unclear.
+// Returns what makes a product or a jar unclear, if anything does.
 pub fn doubt_in(text: Str) -> Doubt? {
-  spec chars = visible(text.char_list())
   claim (result is none) == clarity.is_clear(text)
+
+  if has_stray_point(text) { return :stray_point }
+  if has_loose_group(text) { return :loose_group }
+  none
+}
+
+// Looks for a period or comma before a digit, which may be a decimal point or just punctuation.
+fn has_stray_point(text: Str) -> Bool {
+  spec chars = visible(text.char_list())
+  claim result == any at in 0..chars.size { follows_stray_point(chars, at) }
 
   var is_after_digit = false, is_after_letter = false, is_stray = false
   spec var at = 0
@@ -27,7 +40,7 @@ pub fn doubt_in(text: Str) -> Doubt? {
     invariant is_after_digit == is_digit_at(chars, at - 1)
     invariant is_after_letter == is_letter_at(chars, at - 1)
     invariant is_stray
-      == (clarity.is_point_at(chars, at - 1)
+      == (is_point_at(chars, at - 1)
         and not is_digit_at(chars, at - 2)
         and not (chars.get(at - 1) == '.' and is_letter_at(chars, at - 2)))
 
@@ -35,7 +48,7 @@ pub fn doubt_in(text: Str) -> Doubt? {
     prove chars[at] == c
     is_digit = unicode.is_digit(c)
     prove (is_digit and is_stray) == follows_stray_point(chars, at)
-    if is_digit and is_stray { return :stray_point }
+    if is_digit and is_stray { return true }
 
     is_stray = not is_after_digit and (c == ',' or (c == '.' and not is_after_letter))
     is_after_digit = is_digit
@@ -43,7 +56,46 @@ pub fn doubt_in(text: Str) -> Doubt? {
     spec at += 1
   }
 
-  none
+  false
+}
+
+// Looks for three digits that may be the thousands of the number before them, or a number of their
+// own.
+fn has_loose_group(text: Str) -> Bool {
+  spec chars = visible(text.char_list())
+  claim result == any at in 0..chars.size { starts_loose_group(chars, at) }
+
+  // `digits` counts a run that's parted from an earlier digit, and is 0 anywhere else.
+  var is_after_digit = false, gap = Gap.empty, digits = 0
+  spec var at = 0
+  for c in text.chars {
+    invariant 0 <= digits <= at <= chars.size and chars[at..] == visible(_rest.char_list())
+    invariant every i in 0..at - digits { not starts_loose_group(chars, i) }
+    invariant is_after_digit == clarity.ends_in_number(chars, at)
+    invariant (gap is :empty) == not is_mark_at(chars, at - 1)
+    invariant (is_after_digit and gap is :other) == clarity.is_parted_from_digit(chars, at)
+    invariant if digits > 0 { clarity.is_parted_from_digit(chars, at - digits) }
+    invariant every i in at - digits..at { is_digit_at(chars, i) }
+
+    if unicode.is_default_ignorable(c) { continue }
+    prove chars[at] == c
+    if unicode.is_digit(c) {
+      if digits > 0 or (is_after_digit and gap is :other) { digits += 1 }
+      is_after_digit = true
+      gap = :empty
+    } else {
+      prove if digits > 0 { starts_loose_group(chars, at - digits) == (digits == 3) }
+      if digits == 3 { return true }
+      digits = 0
+      is_after_digit = is_after_digit and is_mark(c)
+      gap = if is_mark(c) { widened(gap, c) } else { :empty }
+    }
+
+    spec at += 1
+  }
+
+  prove if digits > 0 { starts_loose_group(chars, at - digits) == (digits == 3) }
+  digits == 3
 }
 
 // Drops the marks and Unicode's ignorable characters from a clear name, but keeps each number what

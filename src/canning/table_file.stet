@@ -310,6 +310,8 @@ pub InvalidTable is Shown {
       :unclear_name(column, text, :stray_point) =>
         "{column} is \"{text}\", but a period or comma straight before a digit is unclear: "
           + `write "0.5" for a decimal, or else put a space after it, as in "No. 2"`
+      :unclear_name(column, text, :loose_group) => "{column} is \"{text}\", but a space or punctuation between a digit and three more is unclear: "
+        + `write "1500" or "1,500" for one number, or "1 (500 mL)" for two`
       :unclear_list(column, text) =>
         "{column} is \"{text}\", but a list can't have a comma, or an empty or repeated choice"
       :empty_band(band) => "the band {band} has no altitude in it"

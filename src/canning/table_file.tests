@@ -220,7 +220,7 @@ test "jars whose numbers differ aren't repeated" {
 }
 
 test "an unclear product, jar or choice is blamed with its whole cell" {
-  (name, doubt) = each((".5 L", Doubt.stray_point), ("No .2", Doubt.stray_point))
+  (name, doubt) = each((".5 L", Doubt.stray_point), ("1 000 mL", Doubt.loose_group))
   (column, cell) = each(
     (Column.product, "{name}"),
     (Column.jar, "{name}"),
