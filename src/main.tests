@@ -525,3 +525,31 @@ test "marks that may group thousands never load or get a time" with scenarios {
       + `write "1500" or "1,500" for one number, or "1 (500 mL)" for two`,
   )
 }
+
+test "a pasted hyphen or dash finds its row, and hides no conflict" with scenarios {
+  with_tool(() => {
+    write_file(
+      "t.csv",
+      "{header_line}moonberry jam,hot,half\u{2011}pint,0 ft,1000 ft,85,none,MADE UP\n",
+    )
+    options = "--product 'moon\u{2013}berry jam' --pack hot --jar half-pint --altitude 0ft"
+    expect run_command("lookup t.csv {options}") == CommandResult {
+      stdout: "Time:     85 minutes\n"
+        + "Pressure: none listed\n"
+        + "Row:      t.csv line 2 (moonberry jam, hot pack, half\u{2011}pint, 0 ft to 1000 ft)\n"
+        + "Source:   MADE UP\n",
+    }
+
+    expect_conflict("half-pint", "half\u{2010}pint")
+  })
+}
+
+fn expect_conflict(first: Str, second: Str) {
+  write_jars([first, second])
+  expect run_command("check t.csv") == failure(
+    3,
+    "table rejected: two rows could answer the same question: "
+      + "t.csv line 2 (starroot, raw pack, {first}, 0 ft to 1 ft) and "
+      + "t.csv line 3 (starroot, raw pack, {second}, 0 ft to 1 ft)",
+  )
+}
