@@ -72,5 +72,6 @@ pub spec fn is_letter_at(chars: [Char], at: Int) -> Bool {
 }
 
 pub spec fn is_space_or_punctuation(c: Char) -> Bool {
-  c.is_space() or c == '-' or c == '.' or c == ',' or c == '\'' or c == '‘' or c == '’'
+  is_dash = c == '-' or 0x2010 <= Int(c) <= 0x2015
+  c.is_space() or is_dash or c == '.' or c == ',' or c == '\'' or c == '‘' or c == '’'
 }

@@ -101,6 +101,8 @@ table Piece        | typed: Str | printed: Str | meaning: Str {
   comma            | ","        | ","          | ","
   slash            | "/"        | "/"          | "/"
   hyphen           | "-"        | "-"          | "-"
+  pasted_hyphen    | "\u{2010}" | "\u{2010}"   | "-"
+  long_dash        | "\u{2015}" | "\u{2015}"   | "-"
   apostrophe       | "'"        | "'"          | "'"
   curly_apostrophe | "\u{2019}" | "\u{2019}"   | "'"
   bracket          | "("        | "("          | "("
@@ -145,7 +147,7 @@ fn without_commas(number: Str) -> Text {
   plain
 }
 
-fn is_ignored(c: Char) -> Bool { c is ' ' | '-' | '.' | ',' | '\'' }
+fn is_ignored(c: Char) -> Bool { c is ' ' | '-' | '\u{2010}'..='\u{2015}' | '.' | ',' | '\'' }
 
 fn is_point(chars: [Char], at: Int) -> Bool {
   at > 0 and chars[at - 1..] is ['0'..='9', '.' | ',', '0'..='9', ..]
@@ -211,7 +213,7 @@ test "a long name counts to its last letter" {
 test "the order of words counts" { expect Name("1 2 pint").key != Name("2 1 pint").key }
 
 test "no digit, fraction, letter or sign is taken for another" {
-  signs = List.filled_by(94, n => Char(u8(33 + n))) + "¼½¾⅓⅔⅛°×–—“”′´".char_list()
+  signs = List.filled_by(94, n => Char(u8(33 + n))) + "¼½¾⅓⅔⅛°×‐‑‒–—―‖−“”′´".char_list()
   names = signs.map(sign => {
     (Name("1{sign} l").key, if is_ignored(sign) { ' ' } else { sign.lower_ascii() })
   })
