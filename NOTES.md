@@ -41,7 +41,8 @@ None.
 - Invisible characters don't hide the word `or` either. A choice is empty if it has nothing
   else. A jar is also empty if it's only punctuation, and repeated if it matches another as a name
   does, so `pint or -` and `half pint or Half-pint` are rejected.
-- The curly apostrophes are `‘` and `’`. The only hyphen is `-`, so a dash such as `–` counts.
+- The curly apostrophes are `‘` and `’`. Any dash that README.md doesn't list still counts, such as
+  the minus sign U+2212 and the full-width hyphen U+FF0D.
 - Punctuation counts in the word `or`, a pack, a canner and a source. So `pint -or- quart` is one
   jar, `dial-gauge` isn't a canner, and `-` is a source.
 - `pint, quart`, `pint/quart` and `pint,or quart` each load as one jar.

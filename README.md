@@ -65,9 +65,9 @@ starroot,raw or hot,pint or quart,weighted gauge,0 ft,3000 ft,41,14 lb,MADE UP
 
 ### Names
 In a product or a jar, whether in a table or a question, these don't matter: case, spaces, hyphens
-(`-`), periods, commas and apostrophes, straight or curly. So `Half-pint`, `half pint` and `halfpint`
-are one jar, and so are `12 oz.` and `12oz`. A name with nothing else in it, such as `-`, is blank.
-Names print as they were written.
+and dashes (`-`, and U+2010 to U+2015), periods, commas and apostrophes, straight or curly. So
+`Half-pint`, `half pint` and `halfpint` are one jar, and so are `12 oz.` and `12oz`. A name with
+nothing else in it, such as `-`, is blank. Names print as they were written.
 
 - **Those marks do count where they make another number.** `1.5 L` isn't `15 L`, and `1 1/2 pint`
   is `1-1/2 pint` but not `11/2 pint`.

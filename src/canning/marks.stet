@@ -6,7 +6,7 @@ import ./clarity {
 }
 
 fn is_mark(c: Char) -> Bool {
-  c.is_space() or c is '-' | '.' | ',' | '\'' | '\u{2018}' | '\u{2019}'
+  c.is_space() or c is '-' | '\u{2010}'..='\u{2015}' | '.' | ',' | '\'' | '\u{2018}' | '\u{2019}'
 }
 
 fn is_accent(c: Char) -> Bool {

@@ -238,7 +238,7 @@ test "an unclear product, jar or choice is blamed with its whole cell" {
 
 test "a product or a jar of just spaces and punctuation is blank" {
   column = each(Column.product, Column.jar)
-  text = each("-", ".", ",", "'", "\u{2019}", "- . \u{200b},")
+  text = each("-", "\u{2014}", ".", ",", "'", "\u{2019}", "- . \u{200b},")
   expect complaint(with_cell(column, "\"{text}\""))
     == "t line 3: {column} is \"{text}\", but must be a name"
 }
