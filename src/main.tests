@@ -1,6 +1,6 @@
 // These tests run the real main on a simulated machine.
 import server/scenarios { CommandResult, run_command, write_file }
-import ./canning/table_file { canner_header_line, header_line }
+import ./canning/table_file { canner_header_line, crowded_or_reason, header_line }
 
 const sample: Str = embed "../samples/made-up.csv"
 const plain: Str = embed "../test/plain.csv"  // made-up rows with no canner and no choices
@@ -552,4 +552,27 @@ fn expect_conflict(first: Str, second: Str) {
       + "t.csv line 2 (starroot, raw pack, {first}, 0 ft to 1 ft) and "
       + "t.csv line 3 (starroot, raw pack, {second}, 0 ft to 1 ft)",
   )
+}
+
+test "a jar cell with anything but a space against the word or never loads" with scenarios {
+  cell =
+    each("12 oz.or 16 oz.", "pint (or 500 mL)", "pint-or-quart", "8 oz or12 oz", "pint,or quart")
+  expect_unclear("16 oz", cell, crowded_or_reason)
+}
+
+test "names that only look unclear load together" with scenarios {
+  jars: List<Str> = [
+    "No.2 can", "1,000 mL", "1 1/2 pint", "Weck 742 (580 mL)", "0.5 L or 250 mL", "major orb",
+    "12 oz. or 16 oz.",
+  ]
+
+  with_tool(() => {
+    write_jars(jars)
+    write_file(
+      "more.csv",
+      "{header_line}sweet-or-sour starroot,hot,\"1,5 L\",0 ft,1 ft,17,none,made up\n",
+    )
+    expect run_command("check t.csv more.csv")
+      == CommandResult { stdout: "8 rows, with no conflicts\n" }
+  })
 }

@@ -7,6 +7,9 @@ pub const header_line = "product,pack,jar,altitude_from,altitude_to,minutes,pres
 pub const canner_header_line =
   "product,pack,jar,canner,altitude_from,altitude_to,minutes,pressure,source\n"
 
+pub const crowded_or_reason: Text = `the word "or" is unclear if anything but a space touches it: `
+  + `write "pint or quart" for a list, or name one jar without that word`
+
 const good_row = "moonberry,raw,pint,0 ft,1000 ft,85,10.5 psi,made up"
 const canner_row = "moonberry,raw,pint,dial gauge,0 ft,1000 ft,85,10.5 psi,made up"
 
