@@ -165,6 +165,11 @@ test "a question is never split, and its refusal lists the jars for its pack sin
     == `the jar "cup or quart" isn't listed for moonberry, raw pack (listed: cup; quart; pint; 1 L)`
 }
 
+test "punctuation beside the word or doesn't make a question unclear" {
+  rows = [row_with_choices(1, [:raw], ["major orb"])]
+  expect answer_from(rows, moonberry_in(:raw, "maj-or-orb")) == "10 min"
+}
+
 test "one shared combination is a conflict, which shows all of the rows' choices" {
   first = row_with_choices(1, [:raw, :hot], ["cup", "pint"])
   second = row_with_choices(2, [:hot], ["quart", "PINT"])

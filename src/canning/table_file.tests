@@ -170,7 +170,7 @@ test "a pack or a jar may be a list, which keeps its order" {
 }
 
 test "a product or a source is never split" {
-  text = each("beans or peas", "or", "beans, peas or beans")
+  text = each("beans or peas", "or", "beans, peas or beans", "sweet-or-sour")
   expect row_with(:product, "\"{text}\"").product == Name(text)
   expect row_with(:source, "\"{text}\"").source == text
 }
@@ -246,9 +246,53 @@ test "a product or a jar of just spaces and punctuation is blank" {
     == "t line 3: {column} is \"{text}\", but must be a name"
 }
 
-test "a jar without the word or between spaces is one jar" {
-  text = each("pint, quart", "pint/quart", "pint,or quart", "pint-or-quart")
+test "a jar without the word or is one jar" {
+  text = each("pint, quart", "pint/quart", "major orb", "pint o.r quart", "(\u{f3}r) pint")
   expect row_with(:jar, "\"{text}\"").jars == [Name(text)]
+}
+
+type Touch = space | letter | other
+
+// What may be typed beside the word or. An invisible character doesn't touch it.
+table Neighbor   | text: Str  | touch: Touch? {
+  space          | " "        | Touch.space
+  no_break_space | "\u{a0}"   | Touch.space
+  letter         | "x"        | Touch.letter
+  other_script   | "\u{436}"  | Touch.letter
+  accent         | "\u{301}"  | Touch.letter
+  period         | "."        | Touch.other
+  comma          | ","        | Touch.other
+  dash           | "\u{2013}" | Touch.other
+  bracket        | "("        | Touch.other
+  digit          | "8"        | Touch.other
+  invisible      | "\u{200b}" | none
+  blank_letter   | "\u{3164}" | none
+  blank_accent   | "\u{fe0f}" | none
+}
+
+test "the word or between two jars never loads as part of one" (
+  before: List<Neighbor>,
+  after: List<Neighbor>,
+) {
+  word = each("or", "OR", "o\u{ad}R")
+  cell = "pint{before.map(it => it.text).join("")}{word}{after.map(it => it.text).join("")}quart"
+  touching = [
+    before.filter_map(it => it.touch).last() else Touch.letter,
+    after.filter_map(it => it.touch).first() else Touch.letter,
+  ]
+
+  is_word = not touching.has(:letter)
+  text = with_cell(:jar, "\"{cell}\"")
+  expect complaint(text).ends_with(crowded_or_reason) == (is_word and touching.has(:other))
+
+  // Its periods and commas may be unclear for other reasons.
+  rows = read_rows("t", text) catch _ { return }
+  expect rows[1].jars.size == if is_word { 2 } else { 1 }
+}
+
+test "the word or may be unclear anywhere in a jar cell" {
+  cell = each("or-pint", "pint (or", "cup or pint/or quart", "or.")
+  expect complaint(with_cell(:jar, cell)) == "t line 3: jar is \"{cell}\", but {crowded_or_reason}"
 }
 
 test "every choice has to be clear by itself" {
@@ -263,6 +307,7 @@ test "punctuation counts in a pack or a canner, alone or in a list" {
     (Column.pack, "", "raw."),
     (Column.pack, "raw or ", "raw."),
     (Column.pack, "raw or ", "-"),
+    (Column.pack, "", "raw-or-hot"),
     (Column.canner, "", "dial-gauge"),
     (Column.canner, "dial gauge or ", "dialgauge"),
   )
