@@ -43,9 +43,9 @@ None.
   does, so `pint or -` and `half pint or Half-pint` are rejected.
 - The curly apostrophes are `‘` and `’`. Any dash that README.md doesn't list still counts, such as
   the minus sign U+2212 and the full-width hyphen U+FF0D.
-- Punctuation counts in the word `or`, a pack, a canner and a source. So `pint -or- quart` is one
+- Punctuation counts in the word `or`, a pack, a canner and a source. So `pint o.r quart` is one
   jar, `dial-gauge` isn't a canner, and `-` is a source.
-- `pint, quart`, `pint/quart` and `pint,or quart` each load as one jar.
+- `pint, quart` and `pint/quart` each load as one jar.
 - Bands that overlap by a few millimeters conflict, even if no question could land in both.
 - A refusal lists the jars, canners or bands that the tables do have, but never a time or a
   pressure. A jar is listed singly and once, as it's first spelled.

@@ -98,6 +98,10 @@ they share even one at some altitude. It's still counted and shown as one row.
 - A list rejects the table if a choice is empty or repeated, or if it holds a comma, as
   `4 oz, pint or quart` does. `half pint or half-pint` repeats a choice. The pressure rule applies
   to every canner in a list.
+- In a jar cell, the word `or` rejects the table if anything but a space touches it, as in
+  `12 oz.or 16 oz.`, `pint (or 500 mL)`, `pint-or-quart` and `8 oz or12 oz`. If a letter or an accent
+  touches it, as in `major orb`, it isn't that word. Invisible characters are passed over. This rule
+  doesn't apply to a product or a question.
 - A product or a source is never split. Nor is a question, so the jar `pint or quart` is refused.
 
 ## The library
@@ -177,8 +181,7 @@ decimal is read. They stop at these, which are only tested:
 - That different words or numbers, such as `1.5` and `15`, are never taken for the same name.
 - Which names and sources are blank, and how extra spaces are dropped from a name, a source or the
   end of a band.
-- Where a cell is split into choices. Punctuation does matter there: `pint-or-quart` is one jar, so
-  it doesn't conflict with `pint`.
+- Where a cell is split into choices, and finding a word `or` that's unclear.
 - Line numbers, which fault a rejected table is blamed for, and which pair is named if several
   conflict.
 - How a pressure's digits and unit are written, how a row, a count, a refusal or a rejection is
@@ -187,8 +190,8 @@ decimal is read. They stop at these, which are only tested:
   command line, a file or the library does.
 - The label on the sample data.
 
-For the first four, the claims share `Name.new`, `folded`, `single_spaced` and `choices.split` with
-the code. Times and pressures pass through none of those.
+For the first four, the claims share `Name.new`, `folded`, `single_spaced`, `choices.split` and
+`choices.has_crowded_or` with the code. Times and pressures pass through none of those.
 
 The tests compare the whole library with an independent model on generated tables, try generated
 names, lists, times, pressures and blank lines, and run the built command on 200,000 rows, on

@@ -1,6 +1,7 @@
 // Lists of choices in one cell, such as "pint or quart".
 import unicode
 import ./format
+import ./marks
 import ./name { Name, folded }
 
 // What a cell lists. Jars are names, and packs and canners are keywords.
@@ -15,6 +16,16 @@ pub fn split(cell: Str) -> List<Text> {
 // Only a word that isn't ASCII can have one, so the rest are spared that work.
 fn is_or(word: Str) -> Bool {
   if word.is_ascii() { word.equals_no_case_ascii("or") } else { folded(word) == "or" }
+}
+
+// In "12 oz.or 16 oz." the word may part two choices, or belong to one.
+pub fn has_crowded_or(cell: Str) -> Bool {
+  unicode.words(cell)
+    .any(word => unicode.split_where(word, ends_letters).any(is_or) and not is_or(word))
+}
+
+fn ends_letters(c: Char) -> Bool {
+  not (unicode.is_letter(c) or marks.is_accent(c) or unicode.is_default_ignorable(c))
 }
 
 // In "4 oz, pint or quart" the comma may part two choices, or belong to one.

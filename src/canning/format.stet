@@ -143,7 +143,7 @@ pub spec fn are_packs(packs: [Pack], cell: Str) -> Bool {
 
 pub spec fn are_jars(jars: [Name], cell: Str) -> Bool {
   opaque
-  any listed: List<Text> {
+  not choices.has_crowded_or(cell) and any listed: List<Text> {
     are_choices(listed, cell, :names)
       and jars.size == listed.size
       and every at in 0..jars.size { is_name(jars[at], listed[at]) }

@@ -9,7 +9,7 @@ fn is_mark(c: Char) -> Bool {
   c.is_space() or c is '-' | '\u{2010}'..='\u{2015}' | '.' | ',' | '\'' | '\u{2018}' | '\u{2019}'
 }
 
-fn is_accent(c: Char) -> Bool {
+pub fn is_accent(c: Char) -> Bool {
   unicode.category(c) is :nonspacing_mark | :spacing_mark | :enclosing_mark
 }
 

@@ -37,6 +37,7 @@ pub type Problem =
   | bad_cell(column: Column, text: Text)
   | unclear_name(column: Column, text: Text, doubt: Doubt)
   | unclear_list(column: Column, text: Text)
+  | crowded_or(jars: Text)
   | empty_band(Band)
   | wrong_pressure(Canner)
 
@@ -195,7 +196,9 @@ fn read_packs(cell: Str) -> List<Pack> fails Problem {
 fn read_jars(cell: Str) -> List<Name> fails Problem {
   claim every jars: List<Name> { (succeeds and result == jars) == format.are_jars(jars, cell) }
 
-  read_choices(cell, :jar, :names).map(choice => read_name(choice, :jar))
+  listed = read_choices(cell, :jar, :names)
+  if choices.has_crowded_or(cell) { fail :crowded_or(single_spaced(cell)) }
+  listed.map(choice => read_name(choice, :jar))
 }
 
 fn read_canners(cell: Str) -> List<Canner> fails Problem {
@@ -314,6 +317,9 @@ pub InvalidTable is Shown {
         + `write "1500" or "1,500" for one number, or "1 (500 mL)" for two`
       :unclear_list(column, text) =>
         "{column} is \"{text}\", but a list can't have a comma, or an empty or repeated choice"
+      :crowded_or(jars) =>
+        "jar is \"{jars}\", but the word \"or\" is unclear if anything but a space touches it: "
+          + `write "pint or quart" for a list, or name one jar without that word`
       :empty_band(band) => "the band {band} has no altitude in it"
       :wrong_pressure(canner) if canner.has_gauge => "a row for a {canner} must have a pressure"
       :wrong_pressure(canner) => "a row for {canner} must have the pressure \"none\""
