@@ -576,3 +576,12 @@ test "names that only look unclear load together" with scenarios {
       == CommandResult { stdout: "8 rows, with no conflicts\n" }
   })
 }
+
+test "a comma after another script's zero is a decimal point" with scenarios {
+  with_tool(() => {
+    expect_conflict("０,７５０ L", "０.７５０ L")
+
+    write_jars(["０,７５０ L"])
+    expect look_up_jar("０７５０ L") == unlisted_jar("０７５０ L", "０,７５０ L")
+  })
+}
