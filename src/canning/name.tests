@@ -30,6 +30,9 @@ const families: List<List<Text>> = [
   ["1,25 L", "1.25 L"],
   ["1,2500 L", "1.2500 L"],
   ["0,750 L", "0.750 L"],
+  ["\u{660},\u{667}\u{665}\u{660} L", "\u{660}.\u{667}\u{665}\u{660} L"],
+  ["10,750 L", "10750 L"],
+  ["00,750 L", "00750 L"],
   ["750 L"],
   ["5 L", "5. L", ". 5 L"],
   ["jar 5 L", "jar. 5 L", "jar.5 L"],
@@ -197,6 +200,43 @@ test "names that differ in one piece match just when they mean the same" (
   for a in names {
     expect a.0.is_empty() == a.1.is_empty()
     for b in names { expect (a.0 == b.0) == (a.1 == b.1) }
+  }
+}
+
+// Each script's digits are in order, after its zero.
+fn every_zero() -> List<Int> {
+  ranges = unicode.category_ranges("Nd") else panic("Unicode has digits")
+  ranges.chunks(2)
+    .list()
+    .flat_map(range => List.filled_by((range[1] + 1 - range[0]) / 10, n => range[0] + 10 * n))
+}
+
+fn in_digits_from(zero: Int, text: Str) -> Text {
+  var written = Text()
+  for c in text.chars {
+    code = if c.is_digit() { zero + Int(c) - Int('0') } else { Int(c) }
+    written.push_char(Char.of(u32(code)) else panic("not a character"))
+  }
+
+  written
+}
+
+type Digits = Int where 0 <= it <= 9999
+
+test "a name is read the same way in every script's digits" (
+  start: List<Piece>,
+  whole: Digits,
+  end: List<Piece>,
+) {
+  before = start.map(piece => piece.typed).join("")
+  after = end.map(piece => piece.typed).join("")
+  zeros = every_zero()
+  for number in ["{whole},750", "{whole},75", "{whole}.750", "{whole} 750"] {
+    typed = "{before}{number}{after}"
+    key = Name(typed).key
+    for zero in zeros {
+      expect Name(in_digits_from(zero, typed)).key == in_digits_from(zero, key)
+    }
   }
 }
 
