@@ -73,7 +73,8 @@ nothing else in it, such as `-`, is blank. Names print as they were written.
   is `1-1/2 pint` but not `11/2 pint`.
 - A period straight after a letter isn't a decimal point, so `No.2` is `No. 2`.
 - A comma inside a number groups thousands if exactly three digits follow it, so `1,000 mL` is
-  `1000 mL`. Otherwise, or after a lone `0`, it's a decimal point, so `1,5 L` is `1.5 L`.
+  `1000 mL`. Otherwise, or after a lone `0`, it's a decimal point, so `1,5 L` is `1.5 L`, and
+  `0,750 L` is `0.750 L`. That goes for the digits of any script.
 - Everything else counts. `pint` isn't `pints`, `1 L` isn't `1000 mL`, `beans, snap` isn't
   `snap beans`, and the Turkish `İ` and `ı` aren't `i` and `I`. Rows with different names never
   conflict, so use the same words in every row.

@@ -151,7 +151,8 @@ pub fn settle_commas(take text: Text) -> Text {
 fn groups_thousands(before_comma: Str, after_comma: Str) -> Bool {
   (_, whole) = unicode.split_suffix_where(before_comma, unicode.is_digit)
   (group, _) = unicode.split_prefix_where(after_comma, unicode.is_digit)
-  whole != "0" and group.char_count() == 3
+  is_lone_zero = whole.char_count() == 1 and whole.chars.all(c => unicode.digit_value(c) == 0)
+  not is_lone_zero and group.char_count() == 3
 }
 
 // A run of marks, and what's kept of it between two digits.
