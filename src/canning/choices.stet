@@ -20,12 +20,21 @@ fn is_or(word: Str) -> Bool {
 
 // In "12 oz.or 16 oz." the word may part two choices, or belong to one.
 pub fn has_crowded_or(cell: Str) -> Bool {
-  unicode.words(cell)
-    .any(word => unicode.split_where(word, ends_letters).any(is_or) and not is_or(word))
+  // These are the last four visible characters. The ends of the cell count as spaces.
+  var last: [Char; 4] = [' '; 4]
+  for c in cell.chars {
+    if unicode.is_default_ignorable(c) { continue }
+    last = [last[1], last[2], last[3], c]
+    if is_crowded_or(last) { return true }
+  }
+
+  is_crowded_or([last[1], last[2], last[3], ' '])
 }
 
-fn ends_letters(c: Char) -> Bool {
-  not (unicode.is_letter(c) or marks.is_accent(c) or unicode.is_default_ignorable(c))
+fn is_crowded_or(chars: [Char; 4]) -> Bool {
+  [before, 'o' | 'O', 'r' | 'R', after] = chars else return false
+  is_word = not [before, after].any(c => unicode.is_letter(c) or marks.is_accent(c))
+  is_word and not (before.is_space() and after.is_space())
 }
 
 // In "4 oz, pint or quart" the comma may part two choices, or belong to one.

@@ -32,6 +32,8 @@ fn has_stray_point(text: Str) -> Bool {
   spec chars = visible(text.char_list())
   claim result == any at in 0..chars.size { follows_stray_point(chars, at) }
 
+  if not text.chars.any(c => c is '.' | ',') { return false }
+
   var is_after_digit = false, is_after_letter = false, is_stray = false
   spec var at = 0
   for c in text.chars {
@@ -106,6 +108,7 @@ pub fn strip(text: Str) -> Text {
   claim result.bytes == whole
 
   var kept = Text(), is_after_digit = false, gap = Gap.empty
+  kept.reserve(text.size)
   for c in text.chars {
     invariant kept.bytes + stripped(visible(_rest.char_list()), is_after_digit, gap) == whole
 
