@@ -83,3 +83,19 @@ long_row 'moonberry' '000' >> long.csv
 expect_exit 3 check long.csv
 expect_text err 'long.csv line 2 ('
 expect_text err 'long.csv line 3 ('
+
+# What's unclear is found at the very end of those names, and of a list of 50,000 jars.
+expect_unclear() {
+  expect_exit 3 check unclear.csv
+  expect_text err 'unclear.csv line 2: '
+  expect_text err "$1"
+}
+
+head -n 2 long.csv | sed 's/ ",raw/ .5",raw/' > unclear.csv
+expect_unclear 'a period or comma straight before a digit is unclear'
+
+head -n 2 long.csv | sed 's/,000 mL/ 000 mL/' > unclear.csv
+expect_unclear 'between a digit and three more is unclear'
+
+head -n 2 wide.csv | sed 's/ or jar 50000/or jar 50000/' > unclear.csv
+expect_unclear 'the word "or" is unclear'

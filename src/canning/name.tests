@@ -83,6 +83,19 @@ test "spaces and punctuation don't make another name, unless they make another n
   }
 }
 
+test "the limits that README.md gives" {
+  (a, b) = each(
+    ("jar.5 L", "jar 5 L"),
+    ("1,500 L", "1500 L"),
+    ("No.2,20oz", "No. 2.20 oz"),
+    ("1\u{200b}1/2 pint", "11/2 pint"),
+    ("size I-II", "size III"),
+    ("-- jam", "jam"),
+  )
+
+  expect Name(a).key == Name(b).key and Name(a).key != ""
+}
+
 test "a name prints as it was written" {
   expect "{Name(" 500  mL ")}" == "500 mL"
   expect "{Name("Farmer's half-pint, 12 oz.")}" == "Farmer's half-pint, 12 oz."
