@@ -64,12 +64,12 @@ starroot,raw or hot,pint or quart,weighted gauge,0 ft,3000 ft,41,14 lb,MADE UP
 - A row that names no canner never conflicts with one that does.
 
 ### Names
-In a product or a jar, whether in a table or a question, these don't matter: case, spaces, hyphens
-and dashes (`-`, and U+2010 to U+2015), periods, commas and apostrophes, straight or curly. So
-`Half-pint`, `half pint` and `halfpint` are one jar, and so are `12 oz.` and `12oz`. A name with
-nothing else in it, such as `-`, is blank. Names print as they were written.
+In a product or a jar, whether in a table or a question, case and marks don't matter. The marks are
+spaces, hyphens and dashes (`-`, and U+2010 to U+2015), periods, commas and apostrophes, straight or
+curly. So `Half-pint`, `half pint` and `halfpint` are one jar, and so are `12 oz.` and `12oz`. A name
+with nothing else in it, such as `-`, is blank. Names print as they were written.
 
-- **Those marks do count where they make another number.** `1.5 L` isn't `15 L`, and `1 1/2 pint`
+- **Marks do count where they make another number.** `1.5 L` isn't `15 L`, and `1 1/2 pint`
   is `1-1/2 pint` but not `11/2 pint`.
 - A period straight after a letter isn't a decimal point, so `No.2` is `No. 2`.
 - A comma inside a number groups thousands if exactly three digits follow it, so `1,000 mL` is
@@ -80,7 +80,7 @@ nothing else in it, such as `-`, is blank. Names print as they were written.
   conflict, so use the same words in every row.
 
 An unclear name rejects the table, and a question that has one is refused as an unlisted product or
-jar is. Invisible characters are passed over in judging what's unclear:
+jar is. With its invisible characters passed over, a name is unclear if it has either of these:
 
 - **A period or comma straight before a digit,** unless it comes straight after a digit, or is a
   period straight after a letter. So `.5 L`, `jar ,5 L`, `pint...16 oz`, `No .2` and `no,2` are
@@ -88,6 +88,14 @@ jar is. Invisible characters are passed over in judging what's unclear:
 - **Marks between a digit and a run of exactly three digits,** unless they're a single period or a
   single comma. So `1 000 mL`, `1'000 mL`, `1-500 mL` and `Weck 742, 580 mL` are unclear. Write
   `1000 mL`, `1,000 mL` or `Weck 742 (580 mL)`.
+
+These limits remain, and each could give a name a time that you didn't mean for it:
+
+- `jar.5 L` is read as `jar 5 L`, `1,500 L` as `1500 L`, and `No.2,20oz` as holding the number 2.20.
+  `1.000 mL` isn't `1000 mL`, so rows for the two don't conflict.
+- An invisible character between two digits doesn't part them.
+- Only digits make a number, so `I-II` is `III`.
+- Tables have no comments. A row that begins with `--` still answers.
 
 ### Several choices in a cell
 A pack, jar or canner cell may list choices parted by the word `or`, in any case, as in `raw or hot`
@@ -136,10 +144,9 @@ both rows. `look_up` fails with a `Refusal`, whose `mismatch` is `:product`, `:p
 These are proved for every input, from the text of your tables to the answer. The table format that
 the proofs go by is written out in src/canning/format.stet.
 
-**Which spellings count as one product or jar is only partly proved.** If one jar is taken for two,
-as `1 000 mL` and `1000 mL` are today, both rows load and each gives its own time. If two jars are
-taken for one, as `jar ,5 L` and `jar 5 L` are, one gets the other's time. So write a number, and
-any punctuation before it, the same way in every row and question, and write `0.5`, not `.5` or `,5`.
+**Which spellings count as one product or jar is only partly proved.** How the digits, periods and
+commas inside a number are read is only tested. A slip there could hide a conflict, or give one jar
+another's time.
 
 - Every line of every table, apart from the header and blank lines, becomes one row, in order. Its
   time, pressure, packs, canners and altitudes are those in its cells. A number that's too large to
@@ -158,12 +165,12 @@ any punctuation before it, the same way in every row and question, and write `0.
 - An answer for a gauge always has a pressure, and one for boiling water never does.
 - A row with choices answers a question, or conflicts with another row, just when one of its
   combinations would as a row of its own.
-- However you space or punctuate the words of one product or one jar, you get the same row, and
-  doing so in a row never hides a conflict. That's proved for the marks listed under Names, except:
-  - between two digits, as in `1 000 mL` or `No. 2, 20 oz`
-  - before a number that starts the name, as in `'12' oz`
-  - a period just before a digit, as in `No .2`, though `No.2`, straight after a letter, is proved
-  - next to an invisible character
+- A product, jar or choice that's unclear by the two rules under Names never loads, and a question
+  that has one is refused. Those rules are written out in src/canning/clarity.stet.
+- However you space or punctuate the words of one product or one jar, so long as it stays clear, you
+  get the same row, and doing so in a row never hides a conflict. That's proved for the marks listed
+  under Names, with or without invisible characters. It leaves out the inside of a number, where two
+  digits have nothing, a single period or a single comma between them.
 - If no line lists your case, you're refused, and the part that's blamed is the first of product,
   pack, jar, canner and altitude that the rows don't list. A refusal of the jar lists each jar for
   your product and pack once. A refusal of the canner lists each canner for your product, pack and
@@ -177,8 +184,8 @@ any punctuation before it, the same way in every row and question, and write `0.
 
 The proofs rely on the claims of Stet's own libraries, such as how CSV is split into cells and how a
 decimal is read. They stop at these, which are only tested:
-- That case, how an accent was typed and invisible characters don't matter in a name, and how the
-  marks in the exceptions above are read.
+- That case and how an accent was typed don't matter in a name, and how a period or comma inside a
+  number is read.
 - That different words or numbers, such as `1.5` and `15`, are never taken for the same name.
 - Which names and sources are blank, and how extra spaces are dropped from a name, a source or the
   end of a band.
