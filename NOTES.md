@@ -1,7 +1,8 @@
 # Notes
 
 ## Open questions
-None.
+- The minus sign U+2212 and the full-width hyphen U+FF0D also look like `-`, but the ticket doesn't
+  name them, so they still count in a name and can hide a conflict. Should they be marks too?
 
 ## Rules that must always hold
 1. Any time and pressure that I'm given come unchanged from one row, which lists my product, my
@@ -41,8 +42,7 @@ None.
 - Invisible characters don't hide the word `or` either. A choice is empty if it has nothing
   else. A jar is also empty if it's only punctuation, and repeated if it matches another as a name
   does, so `pint or -` and `half pint or Half-pint` are rejected.
-- The curly apostrophes are `‘` and `’`. Any dash that README.md doesn't list still counts, such as
-  the minus sign U+2212 and the full-width hyphen U+FF0D.
+- The curly apostrophes are `‘` and `’`.
 - Punctuation counts in the word `or`, a pack, a canner and a source. So `pint o.r quart` is one
   jar, `dial-gauge` isn't a canner, and `-` is a source.
 - `pint, quart` and `pint/quart` each load as one jar.

@@ -1,5 +1,5 @@
 // Which products and jars are clear. These are README.md's rules, written for claims to use. None
-// of this is built, and it shares nothing with the code that's proved against it.
+// of this is built, and it shares only Unicode's tables with the code that's proved against it.
 import unicode
 
 pub spec fn is_clear(name: Str) -> Bool {

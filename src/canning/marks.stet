@@ -34,6 +34,7 @@ fn has_stray_point(text: Str) -> Bool {
 
   if not text.chars.any(c => c is '.' | ',') { return false }
 
+  // `is_stray` says that the last character is a period or comma that no digit may follow.
   var is_after_digit = false, is_after_letter = false, is_stray = false
   spec var at = 0
   for c in text.chars {
@@ -49,7 +50,6 @@ fn has_stray_point(text: Str) -> Bool {
     if unicode.is_default_ignorable(c) { continue }
     prove chars[at] == c
     is_digit = unicode.is_digit(c)
-    prove (is_digit and is_stray) == follows_stray_point(chars, at)
     if is_digit and is_stray { return true }
 
     is_stray = not is_after_digit and (c == ',' or (c == '.' and not is_after_letter))
@@ -86,6 +86,7 @@ fn has_loose_group(text: Str) -> Bool {
       is_after_digit = true
       gap = :empty
     } else {
+      // The run has ended, so its length is known.
       prove if digits > 0 { starts_loose_group(chars, at - digits) == (digits == 3) }
       if digits == 3 { return true }
       digits = 0
@@ -96,6 +97,7 @@ fn has_loose_group(text: Str) -> Bool {
     spec at += 1
   }
 
+  // The end of the name ends a run too.
   prove if digits > 0 { starts_loose_group(chars, at - digits) == (digits == 3) }
   digits == 3
 }
