@@ -64,10 +64,11 @@ starroot,raw or hot,pint or quart,weighted gauge,0 ft,3000 ft,41,14 lb,MADE UP
 - A row that names no canner never conflicts with one that does.
 
 ### Names
-In a product or a jar, whether in a table or a question, case and marks don't matter. The marks are
-spaces, hyphens and dashes (`-`, and U+2010 to U+2015), periods, commas and apostrophes, straight or
-curly. So `Half-pint`, `half pint` and `halfpint` are one jar, and so are `12 oz.` and `12oz`. A name
-with nothing else in it, such as `-`, is blank. Names print as they were written.
+In a product or a jar, whether in a table or a question, case, marks and how an accent was typed
+don't matter. The marks are spaces, hyphens and dashes (`-`, and U+2010 to U+2015), periods, commas
+and apostrophes (`'`, `‘` and `’`). So `Half-pint`, `half pint` and `halfpint` are one jar, and so
+are `12 oz.` and `12oz`. A name with nothing else in it, such as `-`, is blank. Names print as they
+were written.
 
 - **Marks do count where they make another number.** `1.5 L` isn't `15 L`, and `1 1/2 pint`
   is `1-1/2 pint` but not `11/2 pint`.
@@ -93,6 +94,8 @@ These limits remain, and each could give a name a time that you didn't mean for 
 
 - `jar.5 L` is read as `jar 5 L`, `1,500 L` as `1500 L`, and `No.2,20oz` as holding the number 2.20.
   `1.000 mL` isn't `1000 mL`, so rows for the two don't conflict.
+- The minus sign U+2212 and the full-width hyphen U+FF0D look like `-`, but they count in a name. So
+  `half-pint` typed with either is another jar, and rows for the two don't conflict.
 - An invisible character between two digits doesn't part them.
 - Only digits make a number, so `I-II` is `III`.
 - Tables have no comments. A row that begins with `--` still answers.
