@@ -283,6 +283,8 @@ test "Turkish capitals and look-alike characters make other names" {
     ("KIRMIZI", "kırmızı"),
     ("farmer's", "farmer\u{b4}s"),
     ("pint\u{fffc}", "pint"),
+    ("half\u{2212}pint", "half-pint"),
+    ("half\u{ff0d}pint", "half-pint"),
   )
 
   expect Name(a).key != Name(b).key

@@ -239,6 +239,28 @@ test "an unclear product, jar or choice is blamed with its whole cell" {
   expect row_with(:source, cell).source == cell
 }
 
+// Each cell has two faults. A list's own come before a crowded "or", and a lone jar's come after.
+test "a jar cell with several faults is always blamed for the same one" {
+  (cell, problem) = each(
+    ("\u{1b}pint or .5 L", Problem.control_character(:jar)),
+    ("1 000 mL or .5 L", Problem.unclear_name(:jar, "1 000 mL or .5 L", :stray_point)),
+    ("pint or pint or .5 L", Problem.unclear_name(:jar, "pint or pint or .5 L", :stray_point)),
+    ("- or 1 000 mL", Problem.unclear_name(:jar, "- or 1 000 mL", :loose_group)),
+    ("4 oz, cup or .5 L", Problem.unclear_name(:jar, "4 oz, cup or .5 L", :stray_point)),
+    ("cup (or pint) or .5 L", Problem.unclear_name(:jar, "cup (or pint) or .5 L", :stray_point)),
+    ("cup (or pint) or -", Problem.unclear_list(:jar, "cup (or pint) or -")),
+    ("cup,or pint or quart", Problem.unclear_list(:jar, "cup,or pint or quart")),
+    (".5 L (or pint)", Problem.crowded_or(".5 L (or pint)")),
+    ("1 000 mL (or quart)", Problem.crowded_or("1 000 mL (or quart)")),
+    ("1 000 mL .5 L", Problem.unclear_name(:jar, "1 000 mL .5 L", :stray_point)),
+  )
+
+  expect read_rows("t", with_cell(:jar, "\"{cell}\"")) fails InvalidTable {
+    location: Location { file: "t", line: 3 },
+    problem,
+  }
+}
+
 test "a product or a jar of just spaces and punctuation is blank" {
   column = each(Column.product, Column.jar)
   text = each("-", "\u{2014}", ".", ",", "'", "\u{2019}", "- . \u{200b},")
