@@ -1,11 +1,7 @@
 // Lists of choices in one cell, such as "pint or quart".
 import unicode
-import ./format
 import ./marks
-import ./name { Name, folded }
-
-// What a cell lists. Jars are names, and packs and canners are keywords.
-pub type Kind = names | keywords
+import ./name { folded }
 
 // Returns the text between the words "or", single spaced. A cell without that word has one choice.
 pub fn split(cell: Str) -> List<Text> {
@@ -37,21 +33,31 @@ fn is_crowded_or(chars: [Char; 4]) -> Bool {
   is_word and not (before.is_space() and after.is_space())
 }
 
-// In "4 oz, pint or quart" the comma may part two choices, or belong to one.
-pub fn are_clear(choices: [Text], kind: Kind) -> Bool {
-  claim result == format.is_clear_list(choices, kind)
+// What makes a list unclear, even if each choice would be clear alone.
+pub type Fault =
+  | empty_choice
+  | comma  // In "4 oz, pint or quart" it may part two choices, or belong to one.
+  | repeated_choice
 
-  if choices.size == 1 { return true }
+// Two choices are the same if their keys are, and a choice is empty if its key is.
+pub fn fault_in(choices: [Text], key_of: fn(Str) -> Text) -> Fault? {
+  claim (result is none) == every j in 0..choices.size {
+    key_of(choices[j]) != ""
+      and not choices[j].has(',')
+      and every i in 0..j { key_of(choices[i]) != key_of(choices[j]) }
+  }
 
   var seen = Set<Text>()
   for at, choice in choices {
     invariant every key: Text {
-      seen.has(key) == any i in 0..at { format.key_of(choices[i], kind) == key }
+      seen.has(key) == any i in 0..at { key_of(choices[i]) == key }
     }
 
-    key = if kind is :names { Name(choice).key } else { folded(choice) }
-    if key.is_empty() or choice.has(',') or not seen.add(key) { return false }
+    key = key_of(choice)
+    if key.is_empty() { return :empty_choice }
+    if choice.has(',') { return :comma }
+    if not seen.add(key) { return :repeated_choice }
   }
 
-  true
+  none
 }

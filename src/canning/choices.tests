@@ -28,3 +28,14 @@ test "a list reads back as it was written" (first: List<Word>, rest: List<List<W
   written = ([first] + rest).map(words => words.map(word => word.text).join(" "))
   expect split(written.join(" or ")) == written
 }
+
+test "each fault of a list is told apart" {
+  (cell, fault) = each(
+    ("pint or quart", none),
+    ("pint or", some(Fault.empty_choice)),
+    ("4 oz, pint or quart", some(Fault.comma)),
+    ("pint or quart or PINT", some(Fault.repeated_choice)),
+  )
+
+  expect fault_in(split(cell), folded) == fault
+}

@@ -159,13 +159,16 @@ pub spec fn are_canners(canners: [Canner], cell: Str) -> Bool {
   }
 }
 
-pub spec fn are_choices(listed: [Text], cell: Str, kind: choices.Kind) -> Bool {
+// What a cell lists. Jars are names, and packs and canners are keywords.
+pub type Kind = names | keywords
+
+pub spec fn are_choices(listed: [Text], cell: Str, kind: Kind) -> Bool {
   opaque
   is_safe(cell) and listed == choices.split(cell) and is_clear_list(listed, kind)
 }
 
 // One choice isn't a list, and may be any name. In a list, none is empty, repeated or has a comma.
-pub spec fn is_clear_list(listed: [Text], kind: choices.Kind) -> Bool {
+pub spec fn is_clear_list(listed: [Text], kind: Kind) -> Bool {
   listed.size == 1 or every j in 0..listed.size {
     key_of(listed[j], kind) != ""
       and not listed[j].has(',')
@@ -173,7 +176,7 @@ pub spec fn is_clear_list(listed: [Text], kind: choices.Kind) -> Bool {
   }
 }
 
-pub spec fn key_of(choice: Str, kind: choices.Kind) -> Text {
+pub spec fn key_of(choice: Str, kind: Kind) -> Text {
   if kind is :names { Name(choice).key } else { folded(choice) }
 }
 

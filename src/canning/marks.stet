@@ -27,6 +27,15 @@ pub fn doubt_in(text: Str) -> Doubt? {
   none
 }
 
+// Returns the doubt that `doubt_in` would find in a list that holds these names.
+pub fn doubt_among(names: [Text]) -> Doubt? {
+  claim (result is none) == every name in names { clarity.is_clear(name) }
+
+  if names.any(name => has_stray_point(name)) { return :stray_point }
+  if names.any(name => has_loose_group(name)) { return :loose_group }
+  none
+}
+
 // Looks for a period or comma before a digit, which may be a decimal point or just punctuation.
 fn has_stray_point(text: Str) -> Bool {
   spec chars = visible(text.char_list())

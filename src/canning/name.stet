@@ -1,6 +1,7 @@
 // The names of products and jars.
 import printf
 import unicode
+import ./clarity
 import ./marks
 
 // Two names mean the same thing if their keys are equal. A key ignores case, how an accent was
@@ -11,9 +12,19 @@ import ./marks
 pub type Name { pub readonly written: Text, pub readonly key: Text }
 
 pub fn Name.new(text: Str) -> Name {
-  written = single_spaced(text)
-  if marks.doubt_in(text) is not none { return Name { written, key: "" } }
-  Name { written, key: unicode.name_key(marks.settle_commas(marks.strip(text))) }
+  if marks.doubt_in(text) is none { return Name.of_clear(text) }
+  Name { written: single_spaced(text), key: "" }
+}
+
+// This is for a caller that has already ruled out any doubt, so an empty key means a blank name.
+internal fn Name.of_clear(text: Str) -> Name {
+  proved require clarity.is_clear(text)
+
+  Name { written: single_spaced(text), key: key_of_clear(text) }
+}
+
+internal fn key_of_clear(text: Str) -> Text {
+  unicode.name_key(marks.settle_commas(marks.strip(text)))
 }
 
 // Returns text without its case, extra spaces and ignorable characters. This is how to compare text

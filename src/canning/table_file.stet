@@ -7,7 +7,7 @@ import ./canner { Canner }
 import ./choices
 import ./format
 import ./marks { Doubt }
-import ./name { Name, folded, single_spaced }
+import ./name { Name, folded, key_of_clear, single_spaced }
 import ./row { Location, Minutes, Pack, Pressure, PressureUnit, Row }
 
 // A table has just these columns, in this order, though it may leave out the canner. Another column
@@ -172,17 +172,41 @@ fn read_name(cell: Str, column: Column) -> Name fails Problem {
   claim every name: Name { (succeeds and result == name) == format.is_name(name, cell) }
 
   check_safe(cell, column)
-  found = Name(cell)
-  if found.key.is_empty() {
-    fail unclear_name_in(cell, column) else :bad_cell(column, found.written)
-  }
-
+  if marks.doubt_in(cell) is some(doubt) { fail :unclear_name(column, single_spaced(cell), doubt) }
+  found = Name.of_clear(cell)
+  if found.key.is_empty() { fail :bad_cell(column, found.written) }
   found
 }
 
-// A name has no key if it's blank or if it's unclear, and this tells the two apart.
-fn unclear_name_in(cell: Str, column: Column) -> Problem? {
-  :unclear_name(column, single_spaced(cell), try marks.doubt_in(cell))
+// A cell with several faults is blamed for the first that's checked. A crowded "or" comes before a
+// lone jar's other faults, but after a list's.
+fn read_jars(cell: Str) -> List<Name> fails Problem {
+  claim every jars: List<Name> { (succeeds and result == jars) == format.are_jars(jars, cell) }
+
+  check_safe(cell, :jar)
+  listed = choices.split(cell)
+  if listed is [lone_jar] {
+    check_or(cell)
+    return [read_name(lone_jar, :jar)]
+  }
+
+  if marks.doubt_among(listed) is some(doubt) {
+    fail :unclear_name(:jar, single_spaced(cell), doubt)
+  }
+
+  if choices.fault_in(listed, key_of_clear) is not none {
+    fail :unclear_list(:jar, single_spaced(cell))
+  }
+
+  check_or(cell)
+  listed.map(choice => {
+    check_safe(choice, :jar)
+    Name.of_clear(choice)
+  })
+}
+
+fn check_or(jar_cell: Str) fails Problem {
+  if choices.has_crowded_or(jar_cell) { fail :crowded_or(single_spaced(jar_cell)) }
 }
 
 fn read_packs(cell: Str) -> List<Pack> fails Problem {
@@ -190,15 +214,7 @@ fn read_packs(cell: Str) -> List<Pack> fails Problem {
     (succeeds and result == packs) == format.are_packs(packs, cell)
   }
 
-  read_choices(cell, :pack, :keywords).map(choice => read_pack(choice))
-}
-
-fn read_jars(cell: Str) -> List<Name> fails Problem {
-  claim every jars: List<Name> { (succeeds and result == jars) == format.are_jars(jars, cell) }
-
-  listed = read_choices(cell, :jar, :names)
-  if choices.has_crowded_or(cell) { fail :crowded_or(single_spaced(cell)) }
-  listed.map(choice => read_name(choice, :jar))
+  read_keywords(cell, :pack).map(choice => read_pack(choice))
 }
 
 fn read_canners(cell: Str) -> List<Canner> fails Problem {
@@ -206,18 +222,18 @@ fn read_canners(cell: Str) -> List<Canner> fails Problem {
     (succeeds and result == canners) == format.are_canners(canners, cell)
   }
 
-  read_choices(cell, :canner, :keywords).map(choice => read_canner(choice))
+  read_keywords(cell, :canner).map(choice => read_canner(choice))
 }
 
-fn read_choices(cell: Str, column: Column, kind: choices.Kind) -> List<Text> fails Problem {
+// Returns the choices in a pack or canner cell.
+fn read_keywords(cell: Str, column: Column) -> List<Text> fails Problem {
   claim every listed: List<Text> {
-    (succeeds and result == listed) == format.are_choices(listed, cell, kind)
+    (succeeds and result == listed) == format.are_choices(listed, cell, :keywords)
   }
 
   check_safe(cell, column)
   found = choices.split(cell)
-  if not choices.are_clear(found, kind) {
-    if kind is :names and unclear_name_in(cell, column) is some(problem) { fail problem }
+  if found.size > 1 and choices.fault_in(found, folded) is not none {
     fail :unclear_list(column, single_spaced(cell))
   }
 
