@@ -1,9 +1,33 @@
-// These tests run the real main on a simulated machine.
+// These tests run the real main on a simulated machine. Each opens a scene with `with_tool`, and
+// the other helpers are for use inside it.
 import server/scenarios { CommandResult, run_command, write_file }
 import ./canning/table_file { canner_header_line, crowded_or_reason, header_line }
 
 const sample: Str = embed "../samples/made-up.csv"
 const plain: Str = embed "../test/plain.csv"  // made-up rows with no canner and no choices
+
+// These have canners and choices, as published tables do.
+const published_rows: List<Text> = [
+  "starroot,raw or hot,pint or quart,dial gauge,0 ft,2000 ft,41,9 psi,MADE UP",
+  "starroot,raw or hot,pint or quart,dial gauge,above 2000 ft,4000 ft,41,12.5 psi,MADE UP",
+  "starroot,raw or hot,pint or quart,weighted gauge,0 ft,1000 ft,41,8 lb,MADE UP",
+  "starroot,raw or hot,pint or quart,weighted gauge,above 1000 ft,no limit,41,14 lb,MADE UP",
+  "moonberry jam,hot,half pint,boiling water,0 ft,1000 ft,7,none,MADE UP",
+]
+
+// This lists the same starroot as those, but names no canner.
+const old_row = "starroot,Hot OR raw,quart or Pint,0 ft,3000 ft,53,12.5 psi,MADE UP or invented"
+
+// These have canners, and names that are punctuated as they're published.
+const punctuated_rows: List<Text> = [
+  `"Beans, cloud",raw or hot,Half-pints or Pints,dial gauge,0 ft,2000 ft,41,9 psi,MADE UP`,
+  "beans cloud,raw or hot,half pints or pints,dial gauge,above 2000 ft,4000 ft,41,12.5 psi,MADE UP",
+  "sweet-and-sour starroot,hot,500 mL,boiling water,0 m,300 m,13,none,MADE UP",
+  "farmer's moonberry relish,hot,12 oz.,boiling water,0 ft,1000 ft,7,none,-",
+]
+
+const stray_point_reason: Text = "a period or comma straight before a digit is unclear: "
+  + `write "0.5" for a decimal, or else put a space after it, as in "No. 2"`
 
 fn with_tool(scene: fn()) {
   scenarios.run(
@@ -14,8 +38,63 @@ fn with_tool(scene: fn()) {
   )
 }
 
+fn write_table(file: Str, rows: [Text], header: Str = header_line) {
+  write_file(file, "{header}{rows.join("\n")}\n")
+}
+
+// A row with no canner, for a raw pack at sea level.
+fn row_of(
+  product: Str = "starroot",
+  jar: Str = "pint",
+  minutes: Str = "85",
+  pressure: Str = "none",
+  source: Str = "made up",
+) -> Text {
+  "\"{product}\",raw,\"{jar}\",0 ft,1 ft,{minutes},{pressure},{source}"
+}
+
+// The options that ask for the case that `row_of` lists.
+fn case_of(product: Str = "starroot", jar: Str = "pint") -> Text {
+  "--product \"{product}\" --pack raw --jar \"{jar}\" --altitude 0ft"
+}
+
+fn look_up(tables: Str, options: Str) -> CommandResult { run_command("lookup {tables} {options}") }
+
 fn failure(exit_code: u8, message: Str) -> CommandResult {
   CommandResult { exit_code, stderr: "canning: {message}\n" }
+}
+
+// A question for one jar doesn't get the row for the other.
+fn expect_refused(listed: Str, asked: Str) {
+  write_table("t.csv", [row_of(jar: listed)])
+  expect look_up("t.csv", case_of(jar: asked)) == failure(
+    1,
+    "refused: the jar \"{asked}\" isn't listed for starroot, raw pack (listed: {listed})",
+  )
+}
+
+// Rows for the two jars don't load together.
+fn expect_conflict(first: Str, second: Str) {
+  write_table("t.csv", [row_of(jar: first), row_of(jar: second, minutes: "84")])
+  expect run_command("check t.csv") == failure(
+    3,
+    "table rejected: two rows could answer the same question: "
+      + "t.csv line 2 (starroot, raw pack, {first}, 0 ft to 1 ft) and "
+      + "t.csv line 3 (starroot, raw pack, {second}, 0 ft to 1 ft)",
+  )
+}
+
+// The unclear jar doesn't load, alone or beside the clear one, and doesn't get its time.
+fn expect_unclear(clear: Str, unclear: Str, reason: Str) {
+  complaint = "jar is \"{unclear}\", but {reason}"
+  write_table("t.csv", [row_of(jar: unclear)])
+  expect look_up("t.csv", case_of(jar: clear))
+    == failure(3, "table rejected: t.csv line 2: {complaint}")
+
+  write_table("t.csv", [row_of(jar: clear), row_of(jar: unclear, minutes: "84")])
+  expect run_command("check t.csv") == failure(3, "table rejected: t.csv line 3: {complaint}")
+
+  expect_refused(clear, unclear)
 }
 
 test "every sample row says that it's made up" {
@@ -53,7 +132,7 @@ test "check counts the rows" with scenarios {
 
 test "check names both rows of a conflict" with scenarios {
   with_tool(() => {
-    write_file("more.csv", "{header_line}starroot,hot,pint,914.4 m,2000 m,50,15 psi,made up\n")
+    write_table("more.csv", ["starroot,hot,pint,914.4 m,2000 m,50,15 psi,made up"])
     expect run_command("check plain.csv more.csv") == failure(
       3,
       "table rejected: two rows could answer the same question: "
@@ -65,7 +144,7 @@ test "check names both rows of a conflict" with scenarios {
 
 test "check names a bad cell" with scenarios {
   with_tool(() => {
-    write_file("bad.csv", "{header_line}starroot,warm,pint,0 m,9 m,50,none,made up\n")
+    write_table("bad.csv", ["starroot,warm,pint,0 m,9 m,50,none,made up"])
     expect run_command("check bad.csv")
       == failure(3, `table rejected: bad.csv line 2: pack is "warm", but must be raw or hot`)
   })
@@ -78,11 +157,9 @@ test "a table has to be given, and has to be there" with scenarios {
   })
 }
 
-fn look_up_plain(options: Str) -> CommandResult { run_command("lookup plain.csv {options}") }
-
 test "lookup prints the time, the pressure, the row and the source" with scenarios {
   with_tool(() => {
-    expect look_up_plain("--product Starroot --pack raw --jar pint --altitude 500m")
+    expect look_up("plain.csv", "--product Starroot --pack raw --jar pint --altitude 500m")
       == CommandResult {
         stdout: "Time:     41 minutes\n"
           + "Pressure: 12.5 psi\n"
@@ -94,30 +171,33 @@ test "lookup prints the time, the pressure, the row and the source" with scenari
 
 test "lookup says so if the row lists no pressure" with scenarios {
   with_tool(() => {
-    answer =
-      look_up_plain("--product 'moonberry jam' --pack hot --jar 'half pint' --altitude 1000ft")
+    answer = look_up(
+      "plain.csv",
+      "--product 'moonberry jam' --pack hot --jar 'half pint' --altitude 1000ft",
+    )
     expect answer.stdout.starts_with("Time:     7 minutes\nPressure: none listed\n")
   })
 }
 
 test "an altitude may be below sea level" with scenarios {
   with_tool(() => {
-    answer = look_up_plain("--product 'cloud beans' --pack hot --jar '500 ml' --altitude -86m")
+    answer =
+      look_up("plain.csv", "--product 'cloud beans' --pack hot --jar '500 ml' --altitude -86m")
     expect answer.stdout.starts_with("Time:     29 minutes\nPressure: 66 kPa\n")
   })
 }
 
 test "a refusal prints no answer" with scenarios {
   with_tool(() => {
-    expect look_up_plain("--product starroot --pack hot --jar quart --altitude 0ft")
+    expect look_up("plain.csv", "--product starroot --pack hot --jar quart --altitude 0ft")
       == failure(1, `refused: the jar "quart" isn't listed for starroot, hot pack (listed: pint)`)
   })
 }
 
 test "a conflict stops even the lookups that it doesn't touch" with scenarios {
   with_tool(() => {
-    write_file("more.csv", "{header_line}starroot,hot,pint,0 m,9 m,50,15 psi,made up\n")
-    answer = look_up_plain("more.csv --product starroot --pack raw --jar pint --altitude 0ft")
+    write_table("more.csv", ["starroot,hot,pint,0 m,9 m,50,15 psi,made up"])
+    answer = look_up("plain.csv more.csv", case_of())
     expect answer.exit_code == 3 and answer.stdout == ""
   })
 }
@@ -141,15 +221,9 @@ test "a question that's incomplete or unclear gets no answer" with scenarios {
   )
 
   with_tool(() => {
-    answer = look_up_plain("--product starroot --jar pint {unclear}")
+    answer = look_up("plain.csv", "--product starroot --jar pint {unclear}")
     expect answer.exit_code == 2 and answer.stdout == ""
   })
-}
-
-const pint_at_sea_level = "--product starroot --pack raw --jar pint --altitude 0ft"
-
-fn one_row_table(minutes: Str, pressure: Str) -> Text {
-  "{header_line}starroot,raw,pint,0 ft,1 ft,{minutes},{pressure},made up\n"
 }
 
 test "a time and a pressure of any size are printed with the table's digits" with scenarios {
@@ -163,8 +237,8 @@ test "a time and a pressure of any size are printed with the table's digits" wit
   )
 
   with_tool(() => {
-    write_file("t.csv", one_row_table(minutes, pressure))
-    expect run_command("lookup t.csv {pint_at_sea_level}").stdout
+    write_table("t.csv", [row_of(minutes: minutes, pressure: pressure)])
+    expect look_up("t.csv", case_of()).stdout
       .starts_with("Time:     {time}\nPressure: {pressure}\n")
   })
 }
@@ -172,16 +246,16 @@ test "a time and a pressure of any size are printed with the table's digits" wit
 test "a long source is printed whole" with scenarios {
   source = "made up ".repeat(1000) + "page 2"
   with_tool(() => {
-    write_file("t.csv", one_row_table("85", "none").replace("made up", source))
-    expect run_command("lookup t.csv {pint_at_sea_level}").stdout.ends_with("Source:   {source}\n")
+    write_table("t.csv", [row_of(source: source)])
+    expect look_up("t.csv", case_of()).stdout.ends_with("Source:   {source}\n")
   })
 }
 
 test "a file's name can't add a line to an answer, or redraw it" with scenarios {
   mark = each("\n", "\r", "\u{1b}", "\u{9b}", "\u{202e}")
   with_tool(() => {
-    write_file("a{mark}b.csv", one_row_table("85", "none"))
-    expect run_command("lookup 'a{mark}b.csv' {pint_at_sea_level}") == CommandResult {
+    write_table("a{mark}b.csv", [row_of()])
+    expect look_up("'a{mark}b.csv'", case_of()) == CommandResult {
       stdout: "Time:     85 minutes\n"
         + "Pressure: none listed\n"
         + "Row:      a\u{fffd}b.csv line 2 (starroot, raw pack, pint, 0 ft to 1 ft)\n"
@@ -201,7 +275,7 @@ test "nor can a file's name or a question do that to a failure" with scenarios {
 
   with_tool(() => {
     write_file("bad{mark}.csv", "")
-    write_file("good{mark}.csv", one_row_table("85", "none"))
+    write_table("good{mark}.csv", [row_of()])
     failed = run_command(command)
     expect Int(failed.exit_code) == exit_code and failed.stdout == ""
     expect failed.stderr.trim_suffix("\n").char_list().all(c => not c.is_unsafe_to_print())
@@ -211,15 +285,14 @@ test "nor can a file's name or a question do that to a failure" with scenarios {
 test "both commands read every table that they're given" with scenarios {
   with_tool(() => {
     for n in 1..=4 {
-      write_file("t{n}.csv", one_row_table("{n}0", "none").replace("starroot", "food {n}"))
+      write_table("t{n}.csv", [row_of(product: "food {n}", minutes: "{n}0")])
     }
 
     tables = "t1.csv t2.csv t3.csv t4.csv"
     expect run_command("check {tables}") == CommandResult { stdout: "4 rows, with no conflicts\n" }
     expect run_command("check {tables} t4.csv").exit_code == 3
     for n in 1..=4 {
-      options = pint_at_sea_level.replace("starroot", "'food {n}'")
-      expect run_command("lookup {tables} {options}").stdout
+      expect look_up(tables, case_of(product: "food {n}")).stdout
         .starts_with("Time:     {n}0 minutes\nPressure: none listed\nRow:      t{n}.csv line 2 (")
     }
   })
@@ -228,33 +301,16 @@ test "both commands read every table that they're given" with scenarios {
 test "a file that isn't UTF-8 stops them all" with scenarios {
   with_tool(() => {
     write_file("latin.csv", concat([header_line, "pur", [0xe9], "e,raw,pint,0 m,1 m,5,none,x\n"]))
-    answer = look_up_plain("latin.csv {pint_at_sea_level}")
+    answer = look_up("plain.csv latin.csv", case_of())
     expect answer.exit_code == 2 and answer.stdout == ""
   })
 }
 
-// Gives the scene t.csv, which names canners, and old.csv, which doesn't.
-fn with_published_tables(scene: fn()) {
-  rows: List<Text> = [
-    "starroot,raw or hot,pint or quart,dial gauge,0 ft,2000 ft,41,9 psi,MADE UP",
-    "starroot,raw or hot,pint or quart,dial gauge,above 2000 ft,4000 ft,41,12.5 psi,MADE UP",
-    "starroot,raw or hot,pint or quart,weighted gauge,0 ft,1000 ft,41,8 lb,MADE UP",
-    "starroot,raw or hot,pint or quart,weighted gauge,above 1000 ft,no limit,41,14 lb,MADE UP",
-    "moonberry jam,hot,half pint,boiling water,0 ft,1000 ft,7,none,MADE UP",
-  ]
-
-  old_row = "starroot,Hot OR raw,quart or Pint,0 ft,3000 ft,53,12.5 psi,MADE UP or invented"
-  with_tool(() => {
-    write_file("t.csv", "{canner_header_line}{rows.join("\n")}\n")
-    write_file("old.csv", "{header_line}{old_row}\n")
-    scene()
-  })
-}
-
 test "an answer gives the canner after the pressure" with scenarios {
-  with_published_tables(() => {
+  with_tool(() => {
+    write_table("t.csv", published_rows, canner_header_line)
     options = "--product starroot --pack hot --jar quart --canner 'weighted gauge' --altitude 305m"
-    expect run_command("lookup t.csv {options}") == CommandResult {
+    expect look_up("t.csv", options) == CommandResult {
       stdout: "Time:     41 minutes\n"
         + "Pressure: 14 lb\n"
         + "Canner:   weighted gauge\n"
@@ -269,8 +325,8 @@ test "that's the canner that I named, of those that the row lists" with scenario
   row = "cloud beans,raw,500 mL or 1 L,Weighted  Gauge or dial gauge,0 m,300 m,29,66 kPa,MADE UP"
   options = "--product 'cloud beans' --pack raw --jar '1 L' --canner 'dial gauge' --altitude 300m"
   with_tool(() => {
-    write_file("t.csv", "{canner_header_line}{row}\n")
-    expect run_command("lookup t.csv {options}") == CommandResult {
+    write_table("t.csv", [row], canner_header_line)
+    expect look_up("t.csv", options) == CommandResult {
       stdout: "Time:     29 minutes\n"
         + "Pressure: 66 kPa\n"
         + "Canner:   dial gauge\n"
@@ -283,7 +339,9 @@ test "that's the canner that I named, of those that the row lists" with scenario
 
 test "beside a table with canners, one without answers only if I name none" with scenarios {
   lookup = "lookup t.csv old.csv --product starroot --pack raw --jar pint --altitude 500ft"
-  with_published_tables(() => {
+  with_tool(() => {
+    write_table("t.csv", published_rows, canner_header_line)
+    write_table("old.csv", [old_row])
     expect run_command(lookup) == CommandResult {
       stdout: "Time:     53 minutes\n"
         + "Pressure: 12.5 psi\n"
@@ -301,7 +359,8 @@ test "beside a table with canners, one without answers only if I name none" with
 
 test "the only canner that's listed still has to be named" with scenarios {
   lookup = "lookup t.csv --product 'moonberry jam' --pack hot --jar 'half pint' --altitude 0ft"
-  with_published_tables(() => {
+  with_tool(() => {
+    write_table("t.csv", published_rows, canner_header_line)
     expect run_command(lookup) == failure(
       1,
       "refused: a canner must be named for moonberry jam, hot pack, half pint "
@@ -314,17 +373,22 @@ test "the only canner that's listed still has to be named" with scenarios {
 }
 
 test "check counts a row with choices once" with scenarios {
-  with_published_tables(() => {
+  with_tool(() => {
+    write_table("t.csv", published_rows, canner_header_line)
+    write_table("old.csv", [old_row])
     expect run_command("check t.csv old.csv")
       == CommandResult { stdout: "6 rows, with no conflicts\n" }
   })
 }
 
 test "check finds a conflict in one combination, at one altitude" with scenarios {
-  rows = "starroot,raw or hot,half pint or pint,dial gauge,0 ft,1000 ft,41,9 psi,MADE UP\n"
-    + "starroot,hot,quart or PINT,weighted gauge or dial gauge,304.8 m,900 m,53,12.5 psi,MADE UP\n"
+  rows: List<Text> = [
+    "starroot,raw or hot,half pint or pint,dial gauge,0 ft,1000 ft,41,9 psi,MADE UP",
+    "starroot,hot,quart or PINT,weighted gauge or dial gauge,304.8 m,900 m,53,12.5 psi,MADE UP",
+  ]
+
   with_tool(() => {
-    write_file("t.csv", canner_header_line + rows)
+    write_table("t.csv", rows, canner_header_line)
     expect run_command("check t.csv") == failure(
       3,
       "table rejected: two rows could answer the same question: "
@@ -339,69 +403,59 @@ test "check finds a conflict in one combination, at one altitude" with scenarios
 test "check names the line of a gauge that has no pressure" with scenarios {
   row = "moonberry jam,hot,pint,boiling water or dial gauge,0 ft,1000 ft,7,none,MADE UP"
   with_tool(() => {
-    write_file("t.csv", "{canner_header_line}{row}\n")
+    write_table("t.csv", [row], canner_header_line)
     expect run_command("check t.csv")
       == failure(3, "table rejected: t.csv line 2: a row for a dial gauge must have a pressure")
   })
 }
 
-// Looks up a case in a table whose names are punctuated as they're published.
-fn expect_punctuated_lookup(options: Str, expected: CommandResult) {
-  rows: List<Text> = [
-    `"Beans, cloud",raw or hot,Half-pints or Pints,dial gauge,0 ft,2000 ft,41,9 psi,MADE UP`,
-    "beans cloud,raw or hot,half pints or pints,dial gauge,above 2000 ft,4000 ft,41,12.5 psi,MADE UP",
-    "sweet-and-sour starroot,hot,500 mL,boiling water,0 m,300 m,13,none,MADE UP",
-    "farmer's moonberry relish,hot,12 oz.,boiling water,0 ft,1000 ft,7,none,-",
-  ]
-
-  with_tool(() => {
-    write_file("t.csv", "{canner_header_line}{rows.join("\n")}\n")
-    expect run_command("lookup t.csv {options}") == expected
-  })
-}
-
 test "a name is found without its comma or hyphen, and prints with them" with scenarios {
-  expect_punctuated_lookup(
-    "--product 'beans cloud' --pack raw --jar halfpints --canner 'dial gauge' --altitude 2000ft",
-    CommandResult {
+  options =
+    "--product 'beans cloud' --pack raw --jar halfpints --canner 'dial gauge' --altitude 2000ft"
+  with_tool(() => {
+    write_table("t.csv", punctuated_rows, canner_header_line)
+    expect look_up("t.csv", options) == CommandResult {
       stdout: "Time:     41 minutes\n"
         + "Pressure: 9 psi\n"
         + "Canner:   dial gauge\n"
         + "Row:      t.csv line 2 (Beans, cloud, raw or hot pack, Half-pints or Pints, dial gauge, "
         + "0 ft to 2000 ft)\n"
         + "Source:   MADE UP\n",
-    },
-  )
+    }
+  })
 }
 
 test "a name is found with its spaces and hyphens in other places" with scenarios {
-  expect_punctuated_lookup(
-    "--product 'Sweet and sour star-root' --pack hot --jar 500mL --canner 'boiling water' "
-      + "--altitude 300m",
-    CommandResult {
+  options = "--product 'Sweet and sour star-root' --pack hot --jar 500mL --canner 'boiling water' "
+    + "--altitude 300m"
+  with_tool(() => {
+    write_table("t.csv", punctuated_rows, canner_header_line)
+    expect look_up("t.csv", options) == CommandResult {
       stdout: "Time:     13 minutes\n"
         + "Pressure: none listed\n"
         + "Canner:   boiling water\n"
         + "Row:      t.csv line 4 (sweet-and-sour starroot, hot pack, 500 mL, boiling water, "
         + "0 m to 300 m)\n"
         + "Source:   MADE UP\n",
-    },
-  )
+    }
+  })
 }
 
 test "a name is found with a curly apostrophe, or without its period" with scenarios {
-  expect_punctuated_lookup(
+  options =
     "--product 'farmer\u{2019}s moonberry relish' --pack hot --jar 12-oz --canner 'boiling water' "
-      + "--altitude 0ft",
-    CommandResult {
+      + "--altitude 0ft"
+  with_tool(() => {
+    write_table("t.csv", punctuated_rows, canner_header_line)
+    expect look_up("t.csv", options) == CommandResult {
       stdout: "Time:     7 minutes\n"
         + "Pressure: none listed\n"
         + "Canner:   boiling water\n"
         + "Row:      t.csv line 5 (farmer's moonberry relish, hot pack, 12 oz., boiling water, "
         + "0 ft to 1000 ft)\n"
         + "Source:   -\n",
-    },
-  )
+    }
+  })
 }
 
 test "a plural and the order of words still count, and a jar is listed once" with scenarios {
@@ -413,33 +467,36 @@ test "a plural and the order of words still count, and a jar is listed once" wit
     ("--product 'cloud beans' --jar pints", `the product "cloud beans" isn't listed`),
   )
 
-  expect_punctuated_lookup(
-    "{names} --pack hot --canner 'dial gauge' --altitude 0ft",
-    failure(1, "refused: {reason}"),
-  )
+  options = "{names} --pack hot --canner 'dial gauge' --altitude 0ft"
+  with_tool(() => {
+    write_table("t.csv", punctuated_rows, canner_header_line)
+    expect look_up("t.csv", options) == failure(1, "refused: {reason}")
+  })
 }
 
 test "punctuation hides no conflict, repeated jar or blank one from check" with scenarios {
-  rest = "boiling water,0 ft,1000 ft,7,none,MADE UP\n"
-  (rows, reason) = each(
+  rest = "boiling water,0 ft,1000 ft,7,none,MADE UP"
+  (rows, reason): (List<Text>, Text) = each(
     (
-      "moonberry jam,hot,half-pints or pints,{rest}"
-        + "moon-berry jam,hot,half pints,{rest.replace(",7,", ",12,")}",
+      [
+        "moonberry jam,hot,half-pints or pints,{rest}",
+        "moon-berry jam,hot,half pints,boiling water,0 ft,1000 ft,12,none,MADE UP",
+      ],
       "two rows could answer the same question: "
         + "t.csv line 2 (moonberry jam, hot pack, half-pints or pints, boiling water, "
         + "0 ft to 1000 ft) and "
         + "t.csv line 3 (moon-berry jam, hot pack, half pints, boiling water, 0 ft to 1000 ft)",
     ),
     (
-      "moonberry jam,hot,half pint or half-pint,{rest}",
+      ["moonberry jam,hot,half pint or half-pint,{rest}"],
       `t.csv line 2: jar is "half pint or half-pint", `
         + "but a list can't have a comma, or an empty or repeated choice",
     ),
-    ("moonberry jam,hot,-,{rest}", `t.csv line 2: jar is "-", but must be a name`),
+    (["moonberry jam,hot,-,{rest}"], `t.csv line 2: jar is "-", but must be a name`),
   )
 
   with_tool(() => {
-    write_file("t.csv", canner_header_line + rows)
+    write_table("t.csv", rows, canner_header_line)
     expect run_command("check t.csv") == failure(3, "table rejected: {reason}")
   })
 }
@@ -448,49 +505,7 @@ test "no jar gets the time of another that has the same digits" with scenarios {
   (listed, asked) =
     each(("1.5 L", "15 L"), ("15 L", "1,5 L"), ("0.5 L", "5 L"), ("11/2 pint", "1 1/2 pint"))
 
-  with_tool(() => {
-    write_file("t.csv", one_row_table("85", "none").replace("pint", listed))
-    expect run_command("lookup t.csv {pint_at_sea_level.replace("pint", "'{asked}'")}") == failure(
-      1,
-      "refused: the jar \"{asked}\" isn't listed for starroot, raw pack (listed: {listed})",
-    )
-  })
-}
-
-// Writes t.csv, with a row for each jar. The rows differ in nothing else but their times.
-fn write_jars(jars: [Str]) {
-  var text = copy header_line
-  for at, jar in jars {
-    text += "starroot,raw,\"{jar}\",0 ft,1 ft,{85 - at},none,made up\n"
-  }
-
-  write_file("t.csv", text)
-}
-
-fn look_up_jar(jar: Str) -> CommandResult {
-  run_command("lookup t.csv {pint_at_sea_level.replace("pint", "\"{jar}\"")}")
-}
-
-fn unlisted_jar(jar: Str, listed: Str) -> CommandResult {
-  failure(1, "refused: the jar \"{jar}\" isn't listed for starroot, raw pack (listed: {listed})")
-}
-
-fn unclear_jar(line: Int, cell: Str, reason: Str) -> CommandResult {
-  failure(3, "table rejected: t.csv line {line}: jar is \"{cell}\", but {reason}")
-}
-
-// The unclear jar doesn't load, alone or beside the clear one, and doesn't get its time.
-fn expect_unclear(clear: Str, unclear: Str, reason: Str) {
-  with_tool(() => {
-    write_jars([unclear])
-    expect look_up_jar(clear) == unclear_jar(2, unclear, reason)
-
-    write_jars([clear, unclear])
-    expect run_command("check t.csv") == unclear_jar(3, unclear, reason)
-
-    write_jars([clear])
-    expect look_up_jar(unclear) == unlisted_jar(unclear, clear)
-  })
+  with_tool(() => expect_refused(listed, asked))
 }
 
 test "a period or comma that may be a decimal point never loads or gets a time" with scenarios {
@@ -502,12 +517,7 @@ test "a period or comma that may be a decimal point never loads or gets a time" 
     ("No.2", "no,2"),
   )
 
-  expect_unclear(
-    clear,
-    unclear,
-    "a period or comma straight before a digit is unclear: "
-      + `write "0.5" for a decimal, or else put a space after it, as in "No. 2"`,
-  )
+  with_tool(() => expect_unclear(clear, unclear, stray_point_reason))
 }
 
 test "marks that may group thousands never load or get a time" with scenarios {
@@ -518,22 +528,16 @@ test "marks that may group thousands never load or get a time" with scenarios {
     ("Weck 742 (580 mL)", "Weck 742, 580 mL"),
   )
 
-  expect_unclear(
-    clear,
-    unclear,
-    "a space or punctuation between a digit and three more is unclear: "
-      + `write "1500" or "1,500" for one number, or "1 (500 mL)" for two`,
-  )
+  reason = "a space or punctuation between a digit and three more is unclear: "
+    + `write "1500" or "1,500" for one number, or "1 (500 mL)" for two`
+  with_tool(() => expect_unclear(clear, unclear, reason))
 }
 
 test "a pasted hyphen or dash finds its row, and hides no conflict" with scenarios {
   with_tool(() => {
-    write_file(
-      "t.csv",
-      "{header_line}moonberry jam,hot,half\u{2011}pint,0 ft,1000 ft,85,none,MADE UP\n",
-    )
+    write_table("t.csv", ["moonberry jam,hot,half\u{2011}pint,0 ft,1000 ft,85,none,MADE UP"])
     options = "--product 'moon\u{2013}berry jam' --pack hot --jar half-pint --altitude 0ft"
-    expect run_command("lookup t.csv {options}") == CommandResult {
+    expect look_up("t.csv", options) == CommandResult {
       stdout: "Time:     85 minutes\n"
         + "Pressure: none listed\n"
         + "Row:      t.csv line 2 (moonberry jam, hot pack, half\u{2011}pint, 0 ft to 1000 ft)\n"
@@ -544,20 +548,10 @@ test "a pasted hyphen or dash finds its row, and hides no conflict" with scenari
   })
 }
 
-fn expect_conflict(first: Str, second: Str) {
-  write_jars([first, second])
-  expect run_command("check t.csv") == failure(
-    3,
-    "table rejected: two rows could answer the same question: "
-      + "t.csv line 2 (starroot, raw pack, {first}, 0 ft to 1 ft) and "
-      + "t.csv line 3 (starroot, raw pack, {second}, 0 ft to 1 ft)",
-  )
-}
-
 test "a jar cell with anything but a space against the word or never loads" with scenarios {
   cell =
     each("12 oz.or 16 oz.", "pint (or 500 mL)", "pint-or-quart", "8 oz or12 oz", "pint,or quart")
-  expect_unclear("16 oz", cell, crowded_or_reason)
+  with_tool(() => expect_unclear("16 oz", cell, crowded_or_reason))
 }
 
 test "names that only look unclear load together" with scenarios {
@@ -567,11 +561,8 @@ test "names that only look unclear load together" with scenarios {
   ]
 
   with_tool(() => {
-    write_jars(jars)
-    write_file(
-      "more.csv",
-      "{header_line}sweet-or-sour starroot,hot,\"1,5 L\",0 ft,1 ft,17,none,made up\n",
-    )
+    write_table("t.csv", jars.map(jar => row_of(jar: jar)))
+    write_table("more.csv", [row_of(product: "sweet-or-sour starroot", jar: "1,5 L")])
     expect run_command("check t.csv more.csv")
       == CommandResult { stdout: "8 rows, with no conflicts\n" }
   })
@@ -580,8 +571,6 @@ test "names that only look unclear load together" with scenarios {
 test "a comma after another script's zero is a decimal point" with scenarios {
   with_tool(() => {
     expect_conflict("０,７５０ L", "０.７５０ L")
-
-    write_jars(["０,７５０ L"])
-    expect look_up_jar("０７５０ L") == unlisted_jar("０７５０ L", "０,７５０ L")
+    expect_refused("０,７５０ L", "０７５０ L")
   })
 }
