@@ -97,6 +97,8 @@ fn expect_unclear(clear: Str, unclear: Str, reason: Str) {
   expect_refused(clear, unclear)
 }
 
+// The sample
+
 test "every sample row says that it's made up" {
   rows = canning.load([TableFile { name: "sample", text: sample }]).rows
   expect rows.size > 0 and rows.all(row => row.source.starts_with("MADE UP"))
@@ -124,31 +126,7 @@ test "the sample shows canners and choices, as README.md does" with scenarios {
   })
 }
 
-test "check counts the rows" with scenarios {
-  with_tool(() => {
-    expect run_command("check plain.csv") == CommandResult { stdout: "9 rows, with no conflicts\n" }
-  })
-}
-
-test "check names both rows of a conflict" with scenarios {
-  with_tool(() => {
-    write_table("more.csv", ["starroot,hot,pint,914.4 m,2000 m,50,15 psi,made up"])
-    expect run_command("check plain.csv more.csv") == failure(
-      3,
-      "table rejected: two rows could answer the same question: "
-        + "plain.csv line 8 (starroot, hot pack, pint, 0 ft to 3000 ft) and "
-        + "more.csv line 2 (starroot, hot pack, pint, 914.4 m to 2000 m)",
-    )
-  })
-}
-
-test "check names a bad cell" with scenarios {
-  with_tool(() => {
-    write_table("bad.csv", ["starroot,warm,pint,0 m,9 m,50,none,made up"])
-    expect run_command("check bad.csv")
-      == failure(3, `table rejected: bad.csv line 2: pack is "warm", but must be raw or hot`)
-  })
-}
+// The command line and its files
 
 test "a table has to be given, and has to be there" with scenarios {
   with_tool(() => {
@@ -157,48 +135,27 @@ test "a table has to be given, and has to be there" with scenarios {
   })
 }
 
-test "lookup prints the time, the pressure, the row and the source" with scenarios {
+test "both commands read every table that they're given" with scenarios {
   with_tool(() => {
-    expect look_up("plain.csv", "--product Starroot --pack raw --jar pint --altitude 500m")
-      == CommandResult {
-        stdout: "Time:     41 minutes\n"
-          + "Pressure: 12.5 psi\n"
-          + "Row:      plain.csv line 6 (starroot, raw pack, pint, 1001 ft to 3000 ft)\n"
-          + "Source:   MADE UP sample data. Never use it for food.\n",
-      }
+    for n in 1..=4 {
+      write_table("t{n}.csv", [row_of(product: "food {n}", minutes: "{n}0")])
+    }
+
+    tables = "t1.csv t2.csv t3.csv t4.csv"
+    expect run_command("check {tables}") == CommandResult { stdout: "4 rows, with no conflicts\n" }
+    expect run_command("check {tables} t4.csv").exit_code == 3
+    for n in 1..=4 {
+      expect look_up(tables, case_of(product: "food {n}")).stdout
+        .starts_with("Time:     {n}0 minutes\nPressure: none listed\nRow:      t{n}.csv line 2 (")
+    }
   })
 }
 
-test "lookup says so if the row lists no pressure" with scenarios {
+test "a file that isn't UTF-8 stops them all" with scenarios {
   with_tool(() => {
-    answer = look_up(
-      "plain.csv",
-      "--product 'moonberry jam' --pack hot --jar 'half pint' --altitude 1000ft",
-    )
-    expect answer.stdout.starts_with("Time:     7 minutes\nPressure: none listed\n")
-  })
-}
-
-test "an altitude may be below sea level" with scenarios {
-  with_tool(() => {
-    answer =
-      look_up("plain.csv", "--product 'cloud beans' --pack hot --jar '500 ml' --altitude -86m")
-    expect answer.stdout.starts_with("Time:     29 minutes\nPressure: 66 kPa\n")
-  })
-}
-
-test "a refusal prints no answer" with scenarios {
-  with_tool(() => {
-    expect look_up("plain.csv", "--product starroot --pack hot --jar quart --altitude 0ft")
-      == failure(1, `refused: the jar "quart" isn't listed for starroot, hot pack (listed: pint)`)
-  })
-}
-
-test "a conflict stops even the lookups that it doesn't touch" with scenarios {
-  with_tool(() => {
-    write_table("more.csv", ["starroot,hot,pint,0 m,9 m,50,15 psi,made up"])
-    answer = look_up("plain.csv more.csv", case_of())
-    expect answer.exit_code == 3 and answer.stdout == ""
+    write_file("latin.csv", concat([header_line, "pur", [0xe9], "e,raw,pint,0 m,1 m,5,none,x\n"]))
+    answer = look_up("plain.csv latin.csv", case_of())
+    expect answer.exit_code == 2 and answer.stdout == ""
   })
 }
 
@@ -226,6 +183,113 @@ test "a question that's incomplete or unclear gets no answer" with scenarios {
   })
 }
 
+test "an altitude may be below sea level" with scenarios {
+  with_tool(() => {
+    answer =
+      look_up("plain.csv", "--product 'cloud beans' --pack hot --jar '500 ml' --altitude -86m")
+    expect answer.stdout.starts_with("Time:     29 minutes\nPressure: 66 kPa\n")
+  })
+}
+
+// What check prints
+
+test "check counts the rows" with scenarios {
+  with_tool(() => {
+    expect run_command("check plain.csv") == CommandResult { stdout: "9 rows, with no conflicts\n" }
+  })
+}
+
+test "check counts a row with choices once" with scenarios {
+  with_tool(() => {
+    write_table("t.csv", published_rows, canner_header_line)
+    write_table("old.csv", [old_row])
+    expect run_command("check t.csv old.csv")
+      == CommandResult { stdout: "6 rows, with no conflicts\n" }
+  })
+}
+
+test "check names a bad cell" with scenarios {
+  with_tool(() => {
+    write_table("bad.csv", ["starroot,warm,pint,0 m,9 m,50,none,made up"])
+    expect run_command("check bad.csv")
+      == failure(3, `table rejected: bad.csv line 2: pack is "warm", but must be raw or hot`)
+  })
+}
+
+test "check names the line of a gauge that has no pressure" with scenarios {
+  row = "moonberry jam,hot,pint,boiling water or dial gauge,0 ft,1000 ft,7,none,MADE UP"
+  with_tool(() => {
+    write_table("t.csv", [row], canner_header_line)
+    expect run_command("check t.csv")
+      == failure(3, "table rejected: t.csv line 2: a row for a dial gauge must have a pressure")
+  })
+}
+
+// Conflicts
+
+test "check names both rows of a conflict" with scenarios {
+  with_tool(() => {
+    write_table("more.csv", ["starroot,hot,pint,914.4 m,2000 m,50,15 psi,made up"])
+    expect run_command("check plain.csv more.csv") == failure(
+      3,
+      "table rejected: two rows could answer the same question: "
+        + "plain.csv line 8 (starroot, hot pack, pint, 0 ft to 3000 ft) and "
+        + "more.csv line 2 (starroot, hot pack, pint, 914.4 m to 2000 m)",
+    )
+  })
+}
+
+test "check finds a conflict in one combination, at one altitude" with scenarios {
+  rows: List<Text> = [
+    "starroot,raw or hot,half pint or pint,dial gauge,0 ft,1000 ft,41,9 psi,MADE UP",
+    "starroot,hot,quart or PINT,weighted gauge or dial gauge,304.8 m,900 m,53,12.5 psi,MADE UP",
+  ]
+
+  with_tool(() => {
+    write_table("t.csv", rows, canner_header_line)
+    expect run_command("check t.csv") == failure(
+      3,
+      "table rejected: two rows could answer the same question: "
+        + "t.csv line 2 (starroot, raw or hot pack, half pint or pint, dial gauge, "
+        + "0 ft to 1000 ft) and "
+        + "t.csv line 3 (starroot, hot pack, quart or PINT, weighted gauge or dial gauge, "
+        + "304.8 m to 900 m)",
+    )
+  })
+}
+
+test "a conflict stops even the lookups that it doesn't touch" with scenarios {
+  with_tool(() => {
+    write_table("more.csv", ["starroot,hot,pint,0 m,9 m,50,15 psi,made up"])
+    answer = look_up("plain.csv more.csv", case_of())
+    expect answer.exit_code == 3 and answer.stdout == ""
+  })
+}
+
+// What lookup prints
+
+test "lookup prints the time, the pressure, the row and the source" with scenarios {
+  with_tool(() => {
+    expect look_up("plain.csv", "--product Starroot --pack raw --jar pint --altitude 500m")
+      == CommandResult {
+        stdout: "Time:     41 minutes\n"
+          + "Pressure: 12.5 psi\n"
+          + "Row:      plain.csv line 6 (starroot, raw pack, pint, 1001 ft to 3000 ft)\n"
+          + "Source:   MADE UP sample data. Never use it for food.\n",
+      }
+  })
+}
+
+test "lookup says so if the row lists no pressure" with scenarios {
+  with_tool(() => {
+    answer = look_up(
+      "plain.csv",
+      "--product 'moonberry jam' --pack hot --jar 'half pint' --altitude 1000ft",
+    )
+    expect answer.stdout.starts_with("Time:     7 minutes\nPressure: none listed\n")
+  })
+}
+
 test "a time and a pressure of any size are printed with the table's digits" with scenarios {
   (minutes, time, pressure) = each(
     ("1", "1 minute", "0.01 bar"),
@@ -250,6 +314,15 @@ test "a long source is printed whole" with scenarios {
     expect look_up("t.csv", case_of()).stdout.ends_with("Source:   {source}\n")
   })
 }
+
+test "a refusal prints no answer" with scenarios {
+  with_tool(() => {
+    expect look_up("plain.csv", "--product starroot --pack hot --jar quart --altitude 0ft")
+      == failure(1, `refused: the jar "quart" isn't listed for starroot, hot pack (listed: pint)`)
+  })
+}
+
+// Control characters
 
 test "a file's name can't add a line to an answer, or redraw it" with scenarios {
   mark = each("\n", "\r", "\u{1b}", "\u{9b}", "\u{202e}")
@@ -282,29 +355,7 @@ test "nor can a file's name or a question do that to a failure" with scenarios {
   })
 }
 
-test "both commands read every table that they're given" with scenarios {
-  with_tool(() => {
-    for n in 1..=4 {
-      write_table("t{n}.csv", [row_of(product: "food {n}", minutes: "{n}0")])
-    }
-
-    tables = "t1.csv t2.csv t3.csv t4.csv"
-    expect run_command("check {tables}") == CommandResult { stdout: "4 rows, with no conflicts\n" }
-    expect run_command("check {tables} t4.csv").exit_code == 3
-    for n in 1..=4 {
-      expect look_up(tables, case_of(product: "food {n}")).stdout
-        .starts_with("Time:     {n}0 minutes\nPressure: none listed\nRow:      t{n}.csv line 2 (")
-    }
-  })
-}
-
-test "a file that isn't UTF-8 stops them all" with scenarios {
-  with_tool(() => {
-    write_file("latin.csv", concat([header_line, "pur", [0xe9], "e,raw,pint,0 m,1 m,5,none,x\n"]))
-    answer = look_up("plain.csv latin.csv", case_of())
-    expect answer.exit_code == 2 and answer.stdout == ""
-  })
-}
+// Canners
 
 test "an answer gives the canner after the pressure" with scenarios {
   with_tool(() => {
@@ -372,42 +423,7 @@ test "the only canner that's listed still has to be named" with scenarios {
   })
 }
 
-test "check counts a row with choices once" with scenarios {
-  with_tool(() => {
-    write_table("t.csv", published_rows, canner_header_line)
-    write_table("old.csv", [old_row])
-    expect run_command("check t.csv old.csv")
-      == CommandResult { stdout: "6 rows, with no conflicts\n" }
-  })
-}
-
-test "check finds a conflict in one combination, at one altitude" with scenarios {
-  rows: List<Text> = [
-    "starroot,raw or hot,half pint or pint,dial gauge,0 ft,1000 ft,41,9 psi,MADE UP",
-    "starroot,hot,quart or PINT,weighted gauge or dial gauge,304.8 m,900 m,53,12.5 psi,MADE UP",
-  ]
-
-  with_tool(() => {
-    write_table("t.csv", rows, canner_header_line)
-    expect run_command("check t.csv") == failure(
-      3,
-      "table rejected: two rows could answer the same question: "
-        + "t.csv line 2 (starroot, raw or hot pack, half pint or pint, dial gauge, "
-        + "0 ft to 1000 ft) and "
-        + "t.csv line 3 (starroot, hot pack, quart or PINT, weighted gauge or dial gauge, "
-        + "304.8 m to 900 m)",
-    )
-  })
-}
-
-test "check names the line of a gauge that has no pressure" with scenarios {
-  row = "moonberry jam,hot,pint,boiling water or dial gauge,0 ft,1000 ft,7,none,MADE UP"
-  with_tool(() => {
-    write_table("t.csv", [row], canner_header_line)
-    expect run_command("check t.csv")
-      == failure(3, "table rejected: t.csv line 2: a row for a dial gauge must have a pressure")
-  })
-}
+// Marks in a name
 
 test "a name is found without its comma or hyphen, and prints with them" with scenarios {
   options =
@@ -458,6 +474,21 @@ test "a name is found with a curly apostrophe, or without its period" with scena
   })
 }
 
+test "a pasted hyphen or dash finds its row, and hides no conflict" with scenarios {
+  with_tool(() => {
+    write_table("t.csv", ["moonberry jam,hot,half\u{2011}pint,0 ft,1000 ft,85,none,MADE UP"])
+    options = "--product 'moon\u{2013}berry jam' --pack hot --jar half-pint --altitude 0ft"
+    expect look_up("t.csv", options) == CommandResult {
+      stdout: "Time:     85 minutes\n"
+        + "Pressure: none listed\n"
+        + "Row:      t.csv line 2 (moonberry jam, hot pack, half\u{2011}pint, 0 ft to 1000 ft)\n"
+        + "Source:   MADE UP\n",
+    }
+
+    expect_conflict("half-pint", "half\u{2010}pint")
+  })
+}
+
 test "a plural and the order of words still count, and a jar is listed once" with scenarios {
   (names, reason) = each(
     (
@@ -501,12 +532,23 @@ test "punctuation hides no conflict, repeated jar or blank one from check" with 
   })
 }
 
+// Numbers in a name
+
 test "no jar gets the time of another that has the same digits" with scenarios {
   (listed, asked) =
     each(("1.5 L", "15 L"), ("15 L", "1,5 L"), ("0.5 L", "5 L"), ("11/2 pint", "1 1/2 pint"))
 
   with_tool(() => expect_refused(listed, asked))
 }
+
+test "a comma after another script's zero is a decimal point" with scenarios {
+  with_tool(() => {
+    expect_conflict("０,７５０ L", "０.７５０ L")
+    expect_refused("０,７５０ L", "０７５０ L")
+  })
+}
+
+// Unclear names
 
 test "a period or comma that may be a decimal point never loads or gets a time" with scenarios {
   (clear, unclear) = each(
@@ -533,21 +575,6 @@ test "marks that may group thousands never load or get a time" with scenarios {
   with_tool(() => expect_unclear(clear, unclear, reason))
 }
 
-test "a pasted hyphen or dash finds its row, and hides no conflict" with scenarios {
-  with_tool(() => {
-    write_table("t.csv", ["moonberry jam,hot,half\u{2011}pint,0 ft,1000 ft,85,none,MADE UP"])
-    options = "--product 'moon\u{2013}berry jam' --pack hot --jar half-pint --altitude 0ft"
-    expect look_up("t.csv", options) == CommandResult {
-      stdout: "Time:     85 minutes\n"
-        + "Pressure: none listed\n"
-        + "Row:      t.csv line 2 (moonberry jam, hot pack, half\u{2011}pint, 0 ft to 1000 ft)\n"
-        + "Source:   MADE UP\n",
-    }
-
-    expect_conflict("half-pint", "half\u{2010}pint")
-  })
-}
-
 test "a jar cell with anything but a space against the word or never loads" with scenarios {
   cell =
     each("12 oz.or 16 oz.", "pint (or 500 mL)", "pint-or-quart", "8 oz or12 oz", "pint,or quart")
@@ -565,12 +592,5 @@ test "names that only look unclear load together" with scenarios {
     write_table("more.csv", [row_of(product: "sweet-or-sour starroot", jar: "1,5 L")])
     expect run_command("check t.csv more.csv")
       == CommandResult { stdout: "8 rows, with no conflicts\n" }
-  })
-}
-
-test "a comma after another script's zero is a decimal point" with scenarios {
-  with_tool(() => {
-    expect_conflict("０,７５０ L", "０.７５０ L")
-    expect_refused("０,７５０ L", "０７５０ L")
   })
 }
