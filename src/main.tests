@@ -39,7 +39,7 @@ fn with_tool(scene: fn()) {
 }
 
 fn write_table(file: Str, rows: [Text], header: Str = header_line) {
-  write_file(file, "{header}{rows.join("\n")}\n")
+  write_file(file, header + rows.map(row => "{row}\n").join(""))
 }
 
 // A row with no canner, for a raw pack at sea level.
@@ -151,6 +151,36 @@ test "both commands read every table that they're given" with scenarios {
   })
 }
 
+test "a table with only its header changes no refusal" with scenarios {
+  with_tool(() => {
+    write_table("empty.csv", [])
+    write_table("t.csv", [row_of()])
+    expect look_up("empty.csv t.csv", "--product starroot --pack hot --jar pint --altitude 0ft")
+      == failure(1, "refused: hot pack isn't listed for starroot")
+  })
+}
+
+test "a spreadsheet's table answers on both sides of a boundary in mixed units" with scenarios {
+  (altitude, minutes, pressure, line, band) = each(
+    ("-86m", 29, "0.7 bar", 4, "no limit to below 304.8 m"),
+    ("304.8m", 33, "88 kPa", 5, "1000 ft to no limit"),
+  )
+
+  text = "\u{feff}{header_line.trim()}\r\n\r\n,,,,,,,\r\n"
+    + "cloud beans,hot,500 mL,No Limit,below 304.8 m,29,0.70 BAR,MADE UP\r\n"
+    + "cloud beans,hot,500 mL,1000 ft,no limit,33,88 kpa,MADE UP\r\n"
+  options = "--product 'cloud beans' --pack hot --jar '500 mL' --altitude {altitude}"
+  with_tool(() => {
+    write_file("t.csv", text)
+    expect look_up("t.csv", options) == CommandResult {
+      stdout: "Time:     {minutes} minutes\n"
+        + "Pressure: {pressure}\n"
+        + "Row:      t.csv line {line} (cloud beans, hot pack, 500 mL, {band})\n"
+        + "Source:   MADE UP\n",
+    }
+  })
+}
+
 test "a file that isn't UTF-8 stops them all" with scenarios {
   with_tool(() => {
     write_file("latin.csv", concat([header_line, "pur", [0xe9], "e,raw,pint,0 m,1 m,5,none,x\n"]))
@@ -180,6 +210,17 @@ test "a question that's incomplete or unclear gets no answer" with scenarios {
   with_tool(() => {
     answer = look_up("plain.csv", "--product starroot --jar pint {unclear}")
     expect answer.exit_code == 2 and answer.stdout == ""
+  })
+}
+
+test "an altitude with no unit is told what it needs" with scenarios {
+  with_tool(() => {
+    expect look_up("plain.csv", "--product starroot --pack raw --jar pint --altitude 500")
+      == failure(
+        2,
+        "--altitude must be a number with ft or m, no commas and at most two decimal places "
+          + "(see --help)",
+      )
   })
 }
 
@@ -319,6 +360,17 @@ test "a refusal prints no answer" with scenarios {
   with_tool(() => {
     expect look_up("plain.csv", "--product starroot --pack hot --jar quart --altitude 0ft")
       == failure(1, `refused: the jar "quart" isn't listed for starroot, hot pack (listed: pint)`)
+  })
+}
+
+test "an altitude in the gap between two bands is refused" with scenarios {
+  with_tool(() => {
+    expect look_up("plain.csv", "--product starroot --pack raw --jar pint --altitude 305m")
+      == failure(
+        1,
+        "refused: the altitude 305 m isn't listed for starroot, raw pack, pint "
+          + "(listed: 0 ft to 1000 ft; 1001 ft to 3000 ft)",
+      )
   })
 }
 
@@ -489,6 +541,11 @@ test "a pasted hyphen or dash finds its row, and hides no conflict" with scenari
   })
 }
 
+test "a minus sign or a full-width hyphen still counts" with scenarios {
+  asked = each("half\u{2212}pint", "half\u{ff0d}pint")
+  with_tool(() => expect_refused("half-pint", asked))
+}
+
 test "a plural and the order of words still count, and a jar is listed once" with scenarios {
   (names, reason) = each(
     (
@@ -579,6 +636,12 @@ test "a jar cell with anything but a space against the word or never loads" with
   cell =
     each("12 oz.or 16 oz.", "pint (or 500 mL)", "pint-or-quart", "8 oz or12 oz", "pint,or quart")
   with_tool(() => expect_unclear("16 oz", cell, crowded_or_reason))
+}
+
+test "an unclear jar is blamed before a repeat, but after a lone jar's word or" with scenarios {
+  (cell, reason) =
+    each(("pint or pint or .5 L", stray_point_reason), (".5 L (or pint)", crowded_or_reason))
+  with_tool(() => expect_unclear("0.5 L", cell, reason))
 }
 
 test "names that only look unclear load together" with scenarios {
