@@ -1,5 +1,6 @@
 // Compares the whole library, from CSV text to an answer, with a model that shares none of its
 // code.
+import ./band { altitude_of }
 import ./table_file { canner_header_line, header_line }
 
 // There are few of each, so that rows and questions often meet.
@@ -200,7 +201,7 @@ fn expect_answers_of(lines: [Line], typed: Spelling) {
           pack: case.pack,
           jar: Name(case.jar.spellings[typed]),
           canner: case.kind.map(kind => Canner.read(kind.cell) else panic("not a canner")),
-          altitude: Altitude.read(height_text(step, in_meters)) else panic("not an altitude"),
+          altitude: altitude_of(height_text(step, in_meters)),
         }
 
         expect real_answer(loaded, question) == expected
@@ -290,8 +291,7 @@ fn message_for(files: [TableFile], question: Question) -> Text {
 }
 
 fn question_about(product: Str, pack: Pack, jar: Str, feet: Str) -> Question {
-  height = Altitude.read("{feet} ft") else panic("not an altitude")
-  Question { product: Name(product), pack, jar: Name(jar), altitude: height }
+  Question { product: Name(product), pack, jar: Name(jar), altitude: altitude_of("{feet} ft") }
 }
 
 test "a question can't redraw its refusal as a time" {
