@@ -55,6 +55,8 @@ fn made_up_rows() -> List<Row> {
   ]
 }
 
+// Conflicts
+
 test "rows that differ in product, pack, jar or altitude load together" {
   expect Schedule(made_up_rows()).rows == made_up_rows()
 }
@@ -78,6 +80,39 @@ test "a conflict names both rows, however far apart they are and however they're
   panic("the rows loaded")
 }
 
+test "one shared combination is a conflict, which shows all of the rows' choices" {
+  first = row_at(1, packs: [:raw, :hot], jars: ["cup", "pint"])
+  second = row_at(2, packs: [:hot], jars: ["quart", "PINT"])
+  expect Schedule([first, second]) fails Conflict { first, second }
+  expect "{Conflict { first, second }}"
+    == "two rows could answer the same question: "
+      + "t line 1 (moonberry, raw or hot pack, cup or pint, 0 ft to 1000 ft) and "
+      + "t line 2 (moonberry, hot pack, quart or PINT, 0 ft to 1000 ft)"
+}
+
+test "rows that share one canner conflict, and a row's canners follow its jar" {
+  first = row_at(1, canners: [:weighted_gauge, :dial_gauge])
+  second = row_at(2, canners: [:dial_gauge])
+  expect Schedule([first, second]) fails Conflict { first, second }
+  expect first.coverage()
+    == "moonberry, raw pack, pint, weighted gauge or dial gauge, 0 ft to 1000 ft"
+}
+
+test "a conflict names the row that its first combination to clash would meet" {
+  first = row_at(2, canners: [:weighted_gauge])
+  second = row_at(3, canners: [:weighted_gauge, :dial_gauge])
+  expect Schedule([row_at(1, canners: [:dial_gauge]), first, second]) fails Conflict {
+    first,
+    second,
+  }
+}
+
+test "a row never conflicts with itself" {
+  expect Schedule([row_at(1, packs: [:raw, :raw], jars: ["pint", "Pint"])]).rows.size == 1
+}
+
+// Products, packs and jars
+
 test "a listed case gets its row" {
   expect ask(made_up_rows(), case_of(product: " MOONBERRY", jar: "Pint", altitude: "500 ft"))
     == "10 min"
@@ -86,16 +121,9 @@ test "a listed case gets its row" {
   expect ask(made_up_rows(), case_of(product: "starroot", altitude: "500 ft")) == "60 min"
 }
 
-test "an altitude on a boundary gets the band that includes it" {
-  expect ask(made_up_rows(), case_of(altitude: each("3000 ft", "914.4 m"))) == "20 min"
-  expect ask(made_up_rows(), case_of(altitude: each("3000.01 ft", "914.41 m"))) == "30 min"
-}
-
-test "an altitude below, between or above the bands is refused" {
-  altitude = each("-1 ft", "1000.5 ft", "305 m", "6000.01 ft")
-  expect ask(made_up_rows(), case_of(altitude: altitude))
-    == "the altitude {altitude} isn't listed for moonberry, raw pack, pint "
-      + "(listed: 0 ft to 1000 ft; 1001 ft to 3000 ft; above 3000 ft to 6000 ft)"
+test "a row answers for every combination of its choices" {
+  rows = [row_at(1, packs: [:hot, :raw], jars: ["cup", "Pint", "quart"])]
+  expect ask(rows, case_of(pack: each(Pack.all), jar: each("cup", "pint", "quart"))) == "10 min"
 }
 
 test "nothing is borrowed from a similar product, pack or jar" {
@@ -105,6 +133,10 @@ test "nothing is borrowed from a similar product, pack or jar" {
     == "hot pack isn't listed for starroot"
   expect ask(made_up_rows(), case_of(jar: "half pint"))
     == `the jar "half pint" isn't listed for moonberry, raw pack (listed: pint; quart)`
+}
+
+test "a schedule with no rows refuses everything" (question: Question) {
+  expect Schedule([]).look_up(question) fails Refusal { question, mismatch: :product }
 }
 
 test "a refusal names the pack that was asked for" {
@@ -136,15 +168,6 @@ test "a refusal lists a jar once, as it's first spelled" {
   expect schedule.look_up(question) fails Refusal { question, mismatch: :jar(listed) }
 }
 
-test "a schedule with no rows refuses everything" (question: Question) {
-  expect Schedule([]).look_up(question) fails Refusal { question, mismatch: :product }
-}
-
-test "a row answers for every combination of its choices" {
-  rows = [row_at(1, packs: [:hot, :raw], jars: ["cup", "Pint", "quart"])]
-  expect ask(rows, case_of(pack: each(Pack.all), jar: each("cup", "pint", "quart"))) == "10 min"
-}
-
 test "a question is never split, and its refusal lists the jars for its pack singly" {
   rows = [
     row_at(1, jars: ["cup", "quart"]),
@@ -161,19 +184,16 @@ test "punctuation beside the word or doesn't make a question unclear" {
   expect ask(rows, case_of(jar: "maj-or-orb")) == "10 min"
 }
 
-test "one shared combination is a conflict, which shows all of the rows' choices" {
-  first = row_at(1, packs: [:raw, :hot], jars: ["cup", "pint"])
-  second = row_at(2, packs: [:hot], jars: ["quart", "PINT"])
-  expect Schedule([first, second]) fails Conflict { first, second }
-  expect "{Conflict { first, second }}"
-    == "two rows could answer the same question: "
-      + "t line 1 (moonberry, raw or hot pack, cup or pint, 0 ft to 1000 ft) and "
-      + "t line 2 (moonberry, hot pack, quart or PINT, 0 ft to 1000 ft)"
+test "an unclear name is refused as an unlisted one is" {
+  rows = [row_at(1, product: "peas 5", jars: ["jar 5 L"], top: "1 ft")]
+  expect ask(rows, case_of(product: "peas 5", jar: "jar 5 L")) == "10 min"
+  expect ask(rows, case_of(product: "peas ,5", jar: "jar 5 L"))
+    == `the product "peas ,5" isn't listed`
+  expect ask(rows, case_of(product: "peas 5", jar: "jar ,5 L"))
+    == `the jar "jar ,5 L" isn't listed for peas 5, raw pack (listed: jar 5 L)`
 }
 
-test "a row never conflicts with itself" {
-  expect Schedule([row_at(1, packs: [:raw, :raw], jars: ["pint", "Pint"])]).rows.size == 1
-}
+// Canners
 
 test "each canner gets its own row, and so does naming none" {
   rows = [
@@ -213,6 +233,20 @@ test "a refusal lists each canner once, at any altitude, but only for the jar" {
       + "(listed: dial gauge; weighted gauge; rows that name no canner)"
 }
 
+// Altitudes
+
+test "an altitude on a boundary gets the band that includes it" {
+  expect ask(made_up_rows(), case_of(altitude: each("3000 ft", "914.4 m"))) == "20 min"
+  expect ask(made_up_rows(), case_of(altitude: each("3000.01 ft", "914.41 m"))) == "30 min"
+}
+
+test "an altitude below, between or above the bands is refused" {
+  altitude = each("-1 ft", "1000.5 ft", "305 m", "6000.01 ft")
+  expect ask(made_up_rows(), case_of(altitude: altitude))
+    == "the altitude {altitude} isn't listed for moonberry, raw pack, pint "
+      + "(listed: 0 ft to 1000 ft; 1001 ft to 3000 ft; above 3000 ft to 6000 ft)"
+}
+
 test "a refusal of the altitude lists only the bands for my canner" {
   rows = [
     row_at(1, canners: [:weighted_gauge]),
@@ -224,30 +258,4 @@ test "a refusal of the altitude lists only the bands for my canner" {
   expect ask(rows, case_of(canner: Canner.dial_gauge))
     == "{start}, dial gauge (listed: 1 ft to 2 ft)"
   expect ask(rows, case_of()) == "{start} (listed: 3 ft to 4 ft)"
-}
-
-test "rows that share one canner conflict, and a row's canners follow its jar" {
-  first = row_at(1, canners: [:weighted_gauge, :dial_gauge])
-  second = row_at(2, canners: [:dial_gauge])
-  expect Schedule([first, second]) fails Conflict { first, second }
-  expect first.coverage()
-    == "moonberry, raw pack, pint, weighted gauge or dial gauge, 0 ft to 1000 ft"
-}
-
-test "a conflict names the row that its first combination to clash would meet" {
-  first = row_at(2, canners: [:weighted_gauge])
-  second = row_at(3, canners: [:weighted_gauge, :dial_gauge])
-  expect Schedule([row_at(1, canners: [:dial_gauge]), first, second]) fails Conflict {
-    first,
-    second,
-  }
-}
-
-test "an unclear name is refused as an unlisted one is" {
-  rows = [row_at(1, product: "peas 5", jars: ["jar 5 L"], top: "1 ft")]
-  expect ask(rows, case_of(product: "peas 5", jar: "jar 5 L")) == "10 min"
-  expect ask(rows, case_of(product: "peas ,5", jar: "jar 5 L"))
-    == `the product "peas ,5" isn't listed`
-  expect ask(rows, case_of(product: "peas 5", jar: "jar ,5 L"))
-    == `the jar "jar ,5 L" isn't listed for peas 5, raw pack (listed: jar 5 L)`
 }
