@@ -1,7 +1,6 @@
 // Lists of choices in one cell, such as "pint or quart".
 import unicode
-import ./marks
-import ./name { folded }
+import ./plain_text { folded, is_accent }
 
 // Returns the text between the words "or", single spaced. A cell without that word has one choice.
 pub fn split(cell: Str) -> List<Text> {
@@ -29,7 +28,7 @@ pub fn has_crowded_or(cell: Str) -> Bool {
 
 fn is_crowded_or(chars: [Char; 4]) -> Bool {
   [before, 'o' | 'O', 'r' | 'R', after] = chars else return false
-  is_word = not [before, after].any(c => unicode.is_letter(c) or marks.is_accent(c))
+  is_word = not [before, after].any(c => unicode.is_letter(c) or is_accent(c))
   is_word and not (before.is_space() and after.is_space())
 }
 

@@ -1,5 +1,6 @@
-// Which products and jars are clear. These are README.md's rules, written for claims to use. None
-// of this is built, and it shares only Unicode's tables with the code that's proved against it.
+// The spec of which products and jars are clear. The code that decides it is in doubts.stet.
+// These are README.md's rules, written for claims to use. None of this is built, and it shares only
+// Unicode's tables with that code.
 import unicode
 
 pub spec fn is_clear(name: Str) -> Bool {

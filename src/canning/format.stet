@@ -8,7 +8,8 @@ import ./canner { Canner }
 import ./canning { TableFile }
 import ./choices
 import ./clarity
-import ./name { Name, folded, single_spaced }
+import ./name { Name }
+import ./plain_text { folded, single_spaced }
 import ./row { Pack, Pressure, Row }
 
 // A line of CSV, as the bytes of its cells.

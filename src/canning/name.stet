@@ -2,7 +2,10 @@
 import printf
 import unicode
 import ./clarity
+import ./commas
+import ./doubts
 import ./marks
+import ./plain_text { single_spaced }
 
 // Two names mean the same thing if their keys are equal. A key ignores case, how an accent was
 // typed and what `marks.strip` drops, so that none of those can hide a conflict between rows. It
@@ -12,7 +15,7 @@ import ./marks
 pub type Name { pub readonly written: Text, pub readonly key: Text }
 
 pub fn Name.new(text: Str) -> Name {
-  if marks.doubt_in(text) is none { return Name.of_clear(text) }
+  if doubts.doubt_in(text) is none { return Name.of_clear(text) }
   Name { written: single_spaced(text), key: "" }
 }
 
@@ -23,18 +26,7 @@ internal fn Name.of_clear(text: Str) -> Name {
   Name { written: single_spaced(text), key: key_of_clear(text) }
 }
 
-internal fn key_of_clear(text: Str) -> Text {
-  unicode.name_key(marks.settle_commas(marks.strip(text)))
-}
-
-// Returns text without its case, extra spaces and ignorable characters. This is how to compare text
-// that isn't a product or a jar.
-pub fn folded(text: Str) -> Text {
-  visible = unicode.split_where(text, unicode.is_default_ignorable).join("")
-  unicode.name_key(single_spaced(visible))
-}
-
-pub fn single_spaced(text: Str) -> Text { unicode.words(text).join(" ") }
+internal fn key_of_clear(text: Str) -> Text { unicode.name_key(commas.settle(marks.strip(text))) }
 
 // A name in a question, unlike one in a cell, hasn't been checked for control characters.
 pub Name is Shown {

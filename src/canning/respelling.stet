@@ -48,12 +48,12 @@ pub proof fn keeps_the_key(change: Respelling, a: Str, b: Str) {
   strips_alike(change, false, :empty)
 }
 
-proof fn strips_alike(change: Respelling, is_after_digit: Bool, gap: Gap) {
+proof fn strips_alike(change: Respelling, is_after_number: Bool, gap: Gap) {
   decreases change.start.size
   require change.allows(change.old_run), change.allows(change.new_run)
-  require change.start.size > 0 or not is_after_digit
-  claim stripped(change.start + change.old_run + change.end, is_after_digit, gap)
-    == stripped(change.start + change.new_run + change.end, is_after_digit, gap)
+  require change.start.size > 0 or not is_after_number
+  claim stripped(change.start + change.old_run + change.end, is_after_number, gap)
+    == stripped(change.start + change.new_run + change.end, is_after_number, gap)
 
   if change.start.first() is some(c) {
     rest = Respelling { ..change, start: change.start[1..] }
@@ -63,13 +63,13 @@ proof fn strips_alike(change: Respelling, is_after_digit: Bool, gap: Gap) {
       run_widens_the_gap(change.old_run, change.end, unicode.is_digit(c), :empty)
       run_widens_the_gap(change.new_run, change.end, unicode.is_digit(c), :empty)
     } else if is_space_or_punctuation(c) {
-      strips_alike(rest, is_after_digit, widened(gap, c))
+      strips_alike(rest, is_after_number, widened(gap, c))
     } else {
       strips_alike(rest, unicode.is_digit(c), :empty)
     }
   } else {
-    run_widens_the_gap(change.old_run, change.end, is_after_digit, gap)
-    run_widens_the_gap(change.new_run, change.end, is_after_digit, gap)
+    run_widens_the_gap(change.old_run, change.end, is_after_number, gap)
+    run_widens_the_gap(change.new_run, change.end, is_after_number, gap)
   }
 }
 
@@ -80,12 +80,12 @@ spec fn gap_after(run: [Char], gap: Gap) -> Gap {
   gap_after(run[1..], widened(gap, mark))
 }
 
-proof fn run_widens_the_gap(run: [Char], end: [Char], is_after_digit: Bool, gap: Gap) {
+proof fn run_widens_the_gap(run: [Char], end: [Char], is_after_number: Bool, gap: Gap) {
   require is_run(run)
-  claim stripped(run + end, is_after_digit, gap)
-    == stripped(end, is_after_digit, gap_after(run, gap))
+  claim stripped(run + end, is_after_number, gap)
+    == stripped(end, is_after_number, gap_after(run, gap))
 
   if run.first() is some(mark) {
-    run_widens_the_gap(run[1..], end, is_after_digit, widened(gap, mark))
+    run_widens_the_gap(run[1..], end, is_after_number, widened(gap, mark))
   }
 }

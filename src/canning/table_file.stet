@@ -5,9 +5,10 @@ import ./amount
 import ./band { Band, Bottom, Top }
 import ./canner { Canner }
 import ./choices
+import ./doubts { Doubt }
 import ./format
-import ./marks { Doubt }
-import ./name { Name, folded, key_of_clear, single_spaced }
+import ./name { Name, key_of_clear }
+import ./plain_text { folded, single_spaced }
 import ./row { Location, Minutes, Pack, Pressure, PressureUnit, Row }
 
 // A table has just these columns, in this order, though it may leave out the canner. Another column
@@ -172,7 +173,8 @@ fn read_name(cell: Str, column: Column) -> Name fails Problem {
   claim every name: Name { (succeeds and result == name) == format.is_name(name, cell) }
 
   check_safe(cell, column)
-  if marks.doubt_in(cell) is some(doubt) { fail :unclear_name(column, single_spaced(cell), doubt) }
+  if doubts.doubt_in(cell) is some(doubt) { fail :unclear_name(column, single_spaced(cell), doubt) }
+
   found = Name.of_clear(cell)
   if found.key.is_empty() { fail :bad_cell(column, found.written) }
   found
@@ -190,7 +192,7 @@ fn read_jars(cell: Str) -> List<Name> fails Problem {
     return [read_name(lone_jar, :jar)]
   }
 
-  if marks.doubt_among(listed) is some(doubt) {
+  if doubts.doubt_among(listed) is some(doubt) {
     fail :unclear_name(:jar, single_spaced(cell), doubt)
   }
 
