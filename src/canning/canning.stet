@@ -4,6 +4,7 @@ import ./altitude
 import ./canner
 import ./format { are_listed, entries_in }
 import ./name
+import ./problems
 import ./refusal
 import ./row
 import ./schedule
@@ -18,7 +19,7 @@ pub type Row = row.Row
 pub type Schedule = schedule.Schedule
 pub type Refusal = refusal.Refusal
 pub type Conflict = schedule.Conflict
-pub type InvalidTable = table_file.InvalidTable
+pub type InvalidTable = problems.InvalidTable
 
 // A table's CSV text, and the name by which answers and failures refer to it.
 pub data TableFile { name: Text, text: Text }

@@ -1,6 +1,7 @@
 // Compares the whole library, from CSV text to an answer, with a model that shares none of its
 // code.
 import ./band { altitude_of }
+import ./columns { Column }
 import ./table_file { canner_header_line, header_line }
 
 // There are few of each, so that rows and questions often meet.
@@ -326,7 +327,7 @@ test "no message has a control character, whatever text it was given" (noise: Te
     message_for([TableFile { name: mark, text: mark }], listed),
   ]
 
-  for column in table_file.Column.all {
+  for column in Column.all {
     for cell in ["\"{mark}\"", "\"{mark} or {mark}\""] {
       text = table_file.with_cell(column, cell)
       messages.push(message_for([TableFile { name: mark, text }], listed))

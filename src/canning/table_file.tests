@@ -1,6 +1,12 @@
+// These test columns.stet, cells.stet and problems.stet too, through the text of whole tables.
 import ./altitude { hundredths_text }
 import ./amount { Amount }
 import ./band { band_of }
+import ./columns { Column }
+import ./doubts { Doubt }
+import ./name { Name }
+import ./problems { Problem }
+import ./row { Minutes, Pressure, PressureUnit }
 
 pub const header_line = "product,pack,jar,altitude_from,altitude_to,minutes,pressure,source\n"
 
