@@ -4,7 +4,7 @@ import ./amount
 import ./band { Band, Bottom, Top }
 import ./canner { Canner }
 import ./choices
-import ./columns { Column }
+import ./columns { Column, Layout }
 import ./doubts
 import ./format
 import ./name { Name, key_of_clear }
@@ -12,29 +12,32 @@ import ./plain_text { folded, single_spaced }
 import ./problems { Problem }
 import ./row { Location, Minutes, Pack, Pressure, PressureUnit, Row }
 
-// `width` is the number of cells in the table's header.
-pub fn read_row(cells: [Text], width: Int, location: Location) -> Row fails Problem {
-  proved require width == 8 or width == 9
+pub fn read_row(cells: [Text], layout: Layout, location: Location) -> Row fails Problem {
   claim if succeeds {
-    cells.size == width and format.is_written_as(result, cells) and result.location == location
+    cells.size == layout.width()
+      and format.is_written_as(result, cells)
+      and result.location == location
   }
 
-  claim if fails and cells.size == width {
+  claim if fails and cells.size == layout.width() {
     every row: Row { not format.is_written_as(row, cells) }
   }
 
-  if cells.size != width { fail :wrong_cell_count(cells.size, width) }
+  if cells.size != layout.width() { fail :wrong_cell_count(cells.size, layout.width()) }
 
-  product = read_name(cells[0], :product)
-  packs = read_packs(cells[1])
-  jars = read_jars(cells[2])
-  has_canner = width == Column.all.size
-  canners = if has_canner { read_canners(cells[3]) } else { List<Canner>() }
-  rest = cells[if has_canner { 4 } else { 3 }..]
-  band = read_band(rest[0], rest[1])
-  minutes = read_minutes(rest[2])
-  pressure = read_pressure(rest[3])
-  source = read_source(rest[4])
+  product = read_name(layout.cell(cells, :product), :product)
+  packs = read_packs(layout.cell(cells, :pack))
+  jars = read_jars(layout.cell(cells, :jar))
+  canners = if layout.has(:canner) {
+    read_canners(layout.cell(cells, :canner))
+  } else {
+    List<Canner>()
+  }
+
+  band = read_band(layout.cell(cells, :altitude_from), layout.cell(cells, :altitude_to))
+  minutes = read_minutes(layout.cell(cells, :minutes))
+  pressure = read_pressure(layout.cell(cells, :pressure))
+  source = read_source(layout.cell(cells, :source))
 
   if band.is_empty() { fail :empty_band(band) }
   if canners.first_where(canner => canner.has_gauge != (pressure is not none)) is some(canner) {
@@ -119,18 +122,20 @@ fn read_keywords(cell: Str, column: Column) -> List<Text> fails Problem {
   found
 }
 
-fn read_pack(cell: Str) -> Pack fails Problem {
-  claim every pack: Pack { (succeeds and result == pack) == format.is_pack(pack, cell) }
-
-  read_cell(cell, :pack, text => Pack.from_name(unicode.trim(text).lower_ascii()))
-}
-
-fn read_canner(cell: Str) -> Canner fails Problem {
-  claim every canner: Canner {
-    (succeeds and result == canner) == format.is_canner(canner, cell)
+fn read_pack(choice: Str) -> Pack fails Problem {
+  claim every pack: Pack {
+    (succeeds and result == pack) == format.is_pack(pack, choice)
   }
 
-  read_cell(cell, :canner, text => Canner.read(text.lower_ascii()))
+  read_value(choice, :pack, text => Pack.from_name(unicode.trim(text).lower_ascii()))
+}
+
+fn read_canner(choice: Str) -> Canner fails Problem {
+  claim every canner: Canner {
+    (succeeds and result == canner) == format.is_canner(canner, choice)
+  }
+
+  read_value(choice, :canner, text => Canner.read(text.lower_ascii()))
 }
 
 fn read_band(bottom: Str, top: Str) -> Band fails Problem {
@@ -139,8 +144,8 @@ fn read_band(bottom: Str, top: Str) -> Band fails Problem {
   }
 
   Band {
-    bottom: read_cell(bottom, :altitude_from, text => Bottom.read(single_spaced(text))),
-    top: read_cell(top, :altitude_to, text => Top.read(single_spaced(text))),
+    bottom: read_value(bottom, :altitude_from, text => Bottom.read(single_spaced(text))),
+    top: read_value(top, :altitude_to, text => Top.read(single_spaced(text))),
   }
 }
 
@@ -149,7 +154,7 @@ fn read_minutes(cell: Str) -> Minutes fails Problem {
     (succeeds and result == minutes) == format.is_number(minutes, cell)
   }
 
-  read_cell(cell, :minutes, text => Minutes.of(try unicode.trim(text).parse_digits(10)))
+  read_value(cell, :minutes, text => Minutes.of(try unicode.trim(text).parse_digits(10)))
 }
 
 // A blank cell may be a pressure that was forgotten, so a row without one has to say "none".
@@ -160,7 +165,7 @@ fn read_pressure(cell: Str) -> Pressure? fails Problem {
 
   check_safe(cell, :pressure)
   if unicode.trim(cell).equals_no_case_ascii("none") { return none }
-  read_cell(cell, :pressure, text => {
+  read_value(cell, :pressure, text => {
     (number, symbol) = try amount.read_with_unit(text)
     unit = try PressureUnit.all.first_where(unit => unit.symbol.equals_no_case_ascii(symbol))
     if number > 0 { some(Pressure { amount: number, unit }) } else { none }
@@ -172,22 +177,23 @@ fn read_source(cell: Str) -> Text fails Problem {
     (succeeds and result == source) == format.is_source(source, cell)
   }
 
-  read_cell(cell, :source, text => {
+  read_value(cell, :source, text => {
     if folded(text).is_empty() { none } else { some(single_spaced(text)) }
   })
 }
 
-fn read_cell<T: Owned>(cell: Str, column: Column, parse: fn(Str) -> T?) -> T fails Problem {
-  check_safe(cell, column)
-  parse(cell) else fail :bad_cell(column, single_spaced(cell))
+// `text` is a whole cell, or one of its choices.
+fn read_value<T: Owned>(text: Str, column: Column, parse: fn(Str) -> T?) -> T fails Problem {
+  check_safe(text, column)
+  parse(text) else fail :bad_cell(column, single_spaced(text))
 }
 
 // A line break may mean that stray quotes have swallowed other rows, and an escape code could
 // redraw the time on a terminal.
-fn check_safe(cell: Str, column: Column) fails Problem {
-  claim succeeds == format.is_safe(cell)
+fn check_safe(text: Str, column: Column) fails Problem {
+  claim succeeds == format.is_safe(text)
 
-  if cell.trim_chars(padding).chars.any(c => c.is_unsafe_to_print()) {
+  if text.trim_chars(padding).chars.any(c => c.is_unsafe_to_print()) {
     fail :control_character(column)
   }
 }

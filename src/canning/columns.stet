@@ -17,13 +17,32 @@ pub table Column | expected: Str {
   source         | "the name of whoever tested the row"
 }
 
-pub const without_canner: List<Column> = Column.all.filter(column => column != :canner)
+// Which columns a table has. Its header decides, and every row has to agree.
+pub type Layout = with_canner | without_canner
 
-pub fn is_header(cells: [Text]) -> Bool {
-  claim result == format.are_column_names(cells)
+// Returns none if the cells aren't a header.
+pub fn Layout.of_header(cells: [Text]) -> Layout? {
+  claim (result is not none) == format.are_column_names(cells)
+  claim if result is some(layout) { layout.width() == cells.size }
 
   names = cells.map(cell => unicode.trim(cell).lower_ascii())
-  names == names_of(Column.all) or names == names_of(without_canner)
+  Layout.all.first_where(layout => layout.names() == names)
 }
 
-pub fn names_of(columns: [Column]) -> List<Text> { columns.map(column => Text(column.name)) }
+pub fn Layout.has(self, column: Column) -> Bool { self is :with_canner or column != :canner }
+
+pub fn Layout.names(self) -> List<Text> {
+  Column.all.filter(column => @has(column)).map(column => Text(column.name))
+}
+
+pub fn Layout.width(self) -> Int {
+  if self is :with_canner { Column.all.size } else { Column.all.size - 1 }
+}
+
+// Picks one column's cell from those of a line.
+pub fn Layout.cell(self, cells: [Text], column: Column) -> Str {
+  proved require cells.size == @width(), @has(column)
+
+  is_shifted = self is :without_canner and Int(column) > Int(Column.canner)
+  cells[if is_shifted { Int(column) - 1 } else { Int(column) }]
+}

@@ -2,7 +2,7 @@
 import csv
 import ./band { Band }
 import ./canner { Canner }
-import ./columns { Column, names_of, without_canner }
+import ./columns { Column, Layout }
 import ./doubts { Doubt }
 import ./row { Location }
 
@@ -25,7 +25,7 @@ pub InvalidTable is Shown {
     reason: Text = match @problem {
       :not_csv(kind) => "{kind.message()}"
       :wrong_header => {
-        header = names_of(without_canner).join(",")
+        header = Layout.without_canner.names().join(",")
         "the header must be {header}, or that with canner after jar"
       }
       :wrong_cell_count(count, expected) => "a row must have {expected} cells, and this has {count}"

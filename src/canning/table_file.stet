@@ -1,7 +1,7 @@
 // Walks the CSV text of one table, and has each line read as a row. README.md describes the format.
 import csv
 import ./cells { read_row }
-import ./columns { is_header }
+import ./columns { Layout }
 import ./format
 import ./problems { InvalidTable }
 import ./row { Location, Row }
@@ -18,17 +18,18 @@ pub fn read_rows(file: Str, text: Str) -> List<Row> fails InvalidTable {
   claim if fails invalid { invalid.location.file == file }
 
   var reader = csv.reader(text, ',')
-  if not next_row(edit reader, file) or not is_header(reader.row) {
-    fail InvalidTable { location: Location { file, line: reader.line }, problem: :wrong_header }
+  header = if next_row(edit reader, file) { Layout.of_header(reader.row) } else { none }
+  layout = header else fail InvalidTable {
+    location: Location { file, line: reader.line },
+    problem: :wrong_header,
   }
 
-  width = reader.row.size
   var rows = List<Row>()
   while next_row(edit reader, file) {
     invariant format.is_csv(csv.without_bom(text, true)) == format.is_csv(reader.remaining())
     invariant rows.size <= body.size and body[rows.size..] == format.lines_in(reader.remaining())
     invariant every at, row in rows { format.lists(body[at], row) and row.location.file == file }
-    invariant every at in 0..rows.size { body[at].size == width }
+    invariant every at in 0..rows.size { body[at].size == layout.width() }
 
     prove every row: Row {
       format.lists(body[rows.size], row) == format.is_written_as(row, reader.row)
@@ -37,7 +38,7 @@ pub fn read_rows(file: Str, text: Str) -> List<Row> fails InvalidTable {
     }
 
     location = Location { file, line: reader.line }
-    row = read_row(reader.row, width, location) catch problem {
+    row = read_row(reader.row, layout, location) catch problem {
       fail InvalidTable { location, problem }
     }
 
