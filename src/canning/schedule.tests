@@ -1,6 +1,7 @@
 import ./band { altitude_of, band_of }
+import ./canner { Canner }
 import ./name { Name }
-import ./row { Location, Pressure }
+import ./row { Location, Pack, Pressure }
 
 // Makes a row whose time is ten times its line, so that a test can tell rows apart by either.
 fn row_at(
