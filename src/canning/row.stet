@@ -127,7 +127,13 @@ spec fn Row.narrowed(self, pack: Pack, jar: Name, canner: Canner?) -> Row {
   }
 }
 
-// A question is matched a part at a time, and each of these includes the one before.
+internal fn Row.matches_jar(self, jar: Name) -> Bool { @jars.any(listed => listed.key == jar.key) }
+
+internal fn Row.matches_canner(self, canner: Canner?) -> Bool {
+  if canner is some(named) { @canners.has(named) } else { @canners.is_empty() }
+}
+
+// These tell a refusal how far a question got. Each checks its own part and all of those before it.
 pub fn Row.has_product_of(self, question: Question) -> Bool { @product.key == question.product.key }
 
 pub fn Row.has_pack_of(self, question: Question) -> Bool {
@@ -135,12 +141,11 @@ pub fn Row.has_pack_of(self, question: Question) -> Bool {
 }
 
 pub fn Row.has_jar_of(self, question: Question) -> Bool {
-  @has_pack_of(question) and @jars.any(jar => jar.key == question.jar.key)
+  @has_pack_of(question) and @matches_jar(question.jar)
 }
 
 pub fn Row.has_canner_of(self, question: Question) -> Bool {
-  @has_jar_of(question)
-    and if question.canner is some(named) { @canners.has(named) } else { @canners.is_empty() }
+  @has_jar_of(question) and @matches_canner(question.canner)
 }
 
 pub Pressure is Shown {

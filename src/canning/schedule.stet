@@ -34,12 +34,10 @@ pub fn Schedule.look_up(self, question: Question) -> Row fails Refusal {
   claim if succeeds { @rows.has(result) and result.answers(question) }
   claim if fails Refusal(refusal) { refusal.question == question and refusal.is_true_of(@rows) }
 
-  // Nobody is told less time, or another pressure, than any row asks for their case.
+  // No other row lists the case, so none has another time or pressure for it.
   claim if succeeds {
     every row in @rows {
-      if row.answers(question) {
-        result.minutes >= row.minutes and result.pressure == row.pressure
-      }
+      if row.answers(question) { result == row }
     }
   }
 
@@ -49,8 +47,13 @@ pub fn Schedule.look_up(self, question: Question) -> Row fails Refusal {
     result.canners.has(named) and (result.pressure is none) == (named is :boiling_water)
   }
 
-  @rows.first_where(row => row.has_canner_of(question) and row.band.covers(question.altitude))
-    else fail Refusal.explain(question, @rows)
+  @rows.first_where(row => {
+    row.product.key == question.product.key
+      and row.packs.has(question.pack)
+      and row.matches_jar(question.jar)
+      and row.matches_canner(question.canner)
+      and row.band.covers(question.altitude)
+  }) else fail Refusal.explain(question, @rows)
 }
 
 // Even on a boundary, an altitude is in at most one band of a product, pack, jar and canner.
