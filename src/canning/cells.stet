@@ -4,10 +4,11 @@ import ./amount
 import ./band { Band, Bottom, Top }
 import ./canner { Canner }
 import ./choices
+import ./clarity
 import ./columns { Column, Layout }
 import ./doubts
 import ./format
-import ./name { Name, key_of_clear }
+import ./name { Name }
 import ./plain_text { folded, single_spaced }
 import ./problems { Problem }
 import ./row { Location, Minutes, Pack, Pressure, PressureUnit, Row }
@@ -54,10 +55,7 @@ fn read_name(cell: Str, column: Column) -> Name fails Problem {
 
   check_safe(cell, column)
   if doubts.doubt_in(cell) is some(doubt) { fail :unclear_name(column, single_spaced(cell), doubt) }
-
-  found = Name.of_clear(cell)
-  if found.key.is_empty() { fail :bad_cell(column, found.written) }
-  found
+  read_clear_name(cell, column)
 }
 
 // A cell with several faults is blamed for the first that's checked. A crowded "or" comes before a
@@ -76,15 +74,34 @@ fn read_jars(cell: Str) -> List<Name> fails Problem {
     fail :unclear_name(:jar, single_spaced(cell), doubt)
   }
 
-  if choices.fault_in(listed, key_of_clear) is not none {
-    fail :unclear_list(:jar, single_spaced(cell))
+  if choices.fault_in(listed, :names) is not none { fail :unclear_list(:jar, single_spaced(cell)) }
+  check_or(cell)
+  read_clear_jars(listed)
+}
+
+fn read_clear_jars(listed: [Text]) -> List<Name> fails Problem {
+  proved require every choice in listed { clarity.is_clear(choice) }
+  claim every jars: List<Name> {
+    (succeeds and result == jars)
+      == (jars.size == listed.size
+        and every at in 0..jars.size { format.is_name(jars[at], listed[at]) })
   }
 
-  check_or(cell)
   listed.map(choice => {
     check_safe(choice, :jar)
-    Name.of_clear(choice)
+    read_clear_name(choice, :jar)
   })
+}
+
+fn read_clear_name(text: Str, column: Column) -> Name fails Problem {
+  proved require clarity.is_clear(text)
+  claim if format.is_safe(text) {
+    every name: Name { (succeeds and result == name) == format.is_name(name, text) }
+  }
+
+  found = Name.of_clear(text)
+  if found.key.is_empty() { fail :bad_cell(column, found.written) }
+  found
 }
 
 fn check_or(jar_cell: Str) fails Problem {
@@ -115,7 +132,7 @@ fn read_keywords(cell: Str, column: Column) -> List<Text> fails Problem {
 
   check_safe(cell, column)
   found = choices.split(cell)
-  if found.size > 1 and choices.fault_in(found, folded) is not none {
+  if choices.fault_in(found, :keywords) is not none {
     fail :unclear_list(column, single_spaced(cell))
   }
 

@@ -1,6 +1,12 @@
 // Lists of choices in one cell, such as "pint or quart".
 import unicode
+import ./clarity
+import ./format
+import ./name { Name }
 import ./plain_text { folded, is_accent }
+
+// What a cell lists. Jars are names, and packs and canners are keywords.
+pub type Kind = names | keywords
 
 // Returns the text between the words "or", single spaced. A cell without that word has one choice.
 pub fn split(cell: Str) -> List<Text> {
@@ -38,25 +44,38 @@ pub type Fault =
   | comma  // In "4 oz, pint or quart" it may part two choices, or belong to one.
   | repeated_choice
 
-// Two choices are the same if their keys are, and a choice is empty if its key is.
-pub fn fault_in(choices: [Text], key_of: fn(Str) -> Text) -> Fault? {
-  claim (result is none) == every j in 0..choices.size {
-    key_of(choices[j]) != ""
-      and not choices[j].has(',')
-      and every i in 0..j { key_of(choices[i]) != key_of(choices[j]) }
-  }
+// Names have to be clear already, so an empty key here means an empty choice.
+pub fn fault_in(choices: [Text], kind: Kind) -> Fault? {
+  proved require kind is :keywords or every choice in choices { clarity.is_clear(choice) }
+  claim (result is none) == format.is_clear_list(choices, kind)
+
+  if choices.size == 1 { return none }
 
   var seen = Set<Text>()
   for at, choice in choices {
-    invariant every key: Text {
-      seen.has(key) == any i in 0..at { key_of(choices[i]) == key }
+    invariant every j in 0..at {
+      format.key_of(choices[j], kind) != "" and not choices[j].has(',') and every i in 0..j {
+        format.key_of(choices[i], kind) != format.key_of(choices[j], kind)
+      }
     }
 
-    key = key_of(choice)
+    invariant every key: Text {
+      seen.has(key) == any i in 0..at { format.key_of(choices[i], kind) == key }
+    }
+
+    key = key_of(choice, kind)
     if key.is_empty() { return :empty_choice }
     if choice.has(',') { return :comma }
     if not seen.add(key) { return :repeated_choice }
   }
 
   none
+}
+
+// Two choices are the same if their keys are.
+fn key_of(choice: Str, kind: Kind) -> Text {
+  proved require kind is :keywords or clarity.is_clear(choice)
+  claim result == format.key_of(choice, kind)
+
+  if kind is :names { Name.of_clear(choice).key } else { folded(choice) }
 }

@@ -37,5 +37,5 @@ test "each fault of a list is told apart" {
     ("pint or quart or PINT", some(Fault.repeated_choice)),
   )
 
-  expect fault_in(split(cell), folded) == fault
+  expect fault_in(split(cell), :keywords) == fault
 }

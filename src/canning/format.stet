@@ -160,16 +160,13 @@ pub spec fn are_canners(canners: [Canner], cell: Str) -> Bool {
   }
 }
 
-// What a cell lists. Jars are names, and packs and canners are keywords.
-pub type Kind = names | keywords
-
-pub spec fn are_choices(listed: [Text], cell: Str, kind: Kind) -> Bool {
+pub spec fn are_choices(listed: [Text], cell: Str, kind: choices.Kind) -> Bool {
   opaque
   is_safe(cell) and listed == choices.split(cell) and is_clear_list(listed, kind)
 }
 
 // One choice isn't a list, and may be any name. In a list, none is empty, repeated or has a comma.
-pub spec fn is_clear_list(listed: [Text], kind: Kind) -> Bool {
+pub spec fn is_clear_list(listed: [Text], kind: choices.Kind) -> Bool {
   listed.size == 1 or every j in 0..listed.size {
     key_of(listed[j], kind) != ""
       and not listed[j].has(',')
@@ -177,7 +174,7 @@ pub spec fn is_clear_list(listed: [Text], kind: Kind) -> Bool {
   }
 }
 
-pub spec fn key_of(choice: Str, kind: Kind) -> Text {
+pub spec fn key_of(choice: Str, kind: choices.Kind) -> Text {
   if kind is :names { Name(choice).key } else { folded(choice) }
 }
 

@@ -23,10 +23,8 @@ pub fn Name.new(text: Str) -> Name {
 internal fn Name.of_clear(text: Str) -> Name {
   proved require clarity.is_clear(text)
 
-  Name { written: single_spaced(text), key: key_of_clear(text) }
+  Name { written: single_spaced(text), key: unicode.name_key(commas.settle(marks.strip(text))) }
 }
-
-internal fn key_of_clear(text: Str) -> Text { unicode.name_key(commas.settle(marks.strip(text))) }
 
 // A name in a question, unlike one in a cell, hasn't been checked for control characters.
 pub Name is Shown {
