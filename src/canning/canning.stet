@@ -76,9 +76,6 @@ pub proof fn no_line_is_overruled(files: [TableFile], question: Question, at: In
   }
 
   format.every_line_is_an_entry(files, at, listed)
-  prove if load(files) returns loaded {
-    any found in loaded.rows { Row { ..found, location: listed.location } == listed }
-  }
 }
 
 // Tables never load if two of their lines could answer the same question.
