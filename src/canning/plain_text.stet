@@ -3,6 +3,9 @@ import unicode
 
 // Returns text without its case, extra spaces and ignorable characters. Its punctuation stays.
 pub fn folded(text: Str) -> Text {
+  // This is only for speed. No ASCII character is ignorable.
+  if text.is_ascii() { return unicode.name_key(single_spaced(text)) }
+
   visible = unicode.split_where(text, unicode.is_default_ignorable).join("")
   unicode.name_key(single_spaced(visible))
 }
