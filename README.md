@@ -184,8 +184,9 @@ no canner, the line names none. If any line lists your case, you get its time, p
 An answer for a gauge always has a pressure, and one for boiling water never does.
 
 **Any other case is refused.** The refusal blames the first of product, pack, jar, canner and
-altitude that the rows don't list. For a jar, a canner or an altitude, it holds just what the rows do
-list in that place, with each jar or canner once. A question with an unclear name is always refused.
+altitude that the rows don't list. For a jar, a canner or an altitude, it holds just what the rows
+do list in that place, with each jar or canner once. A question with an unclear name is always
+refused.
 
 **Tables load whole or not at all.** Every line but a header or a blank one becomes one row. Tables
 are rejected as invalid just when one of them breaks the format, as an unclear name, an empty band
